@@ -1,0 +1,13 @@
+# Notes
+
+## Open questions
+- SPEC.md doesn't name a rounding mode. Every step is taken to round as IEEE 754 does by default: to the nearest float, with ties to even, and with subnormals kept. Does any user's software flush subnormals to zero, or narrow by truncating? Its boundaries could differ.
+- SPEC.md doesn't say whether a raw reading is an integer or a float, so both are accepted. The ranges of a raw float are of its bit patterns, read as unsigned integers.
+
+## What must always hold
+1. A reading is inside my ranges exactly when my original chain would pass it, even if it falls on a tie, underflows or overflows.
+2. Negative multipliers, zeros of either sign, infinities and NaNs are no exception, whether they're readings, constants, limits or results.
+3. If nothing can pass my test, I get no ranges.
+4. My ranges are in ascending order, none is empty, no two overlap or touch, and they hold only values that my raw type can have.
+5. Screening an array picks out every reading that's inside the ranges, and no other.
+6. Whatever constants and limit I give, I get an answer and not a crash.
