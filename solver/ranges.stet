@@ -1,0 +1,64 @@
+// Sets of integers, kept as ranges.
+
+// A value of any integer type of up to 64 bits, signed or not.
+pub type Point = i128 where -0x8000_0000_0000_0000 <= it <= 0xffff_ffff_ffff_ffff
+
+// The integers from first to last, including both.
+pub data Range { first: Point, last: Point } where first <= last
+
+Range is Shown {
+  fn text(self) -> Text { "{@first}..={@last}" }
+}
+
+pub spec fn covers(ranges: [Range], point: Point) -> Bool {
+  any range in ranges { range.first <= point <= range.last }
+}
+
+// The ranges ascend, and no two overlap or touch. A set has only one such form.
+pub spec fn is_canonical(ranges: [Range]) -> Bool {
+  every j in 0..ranges.size {
+    every i in 0..j { ranges[i].last + 1 < ranges[j].first }
+  }
+}
+
+pub fn contains(ranges: [Range], point: Point) -> Bool {
+  claim if is_canonical(ranges) { result == covers(ranges, point) }
+
+  at = ranges.partition_point(range => range.last < point)
+  at < ranges.size and ranges[at].first <= point
+}
+
+// Sorts the ranges, and joins those that overlap or touch.
+pub fn merged(ranges: [Range]) -> List<Range> {
+  claim is_canonical(result)
+  claim every point: Point { covers(result, point) == covers(ranges, point) }
+
+  sorted = ranges.sorted_by(range => range.first)
+  var joined = List<Range>()
+  for at, range in sorted {
+    invariant is_canonical(joined)
+    invariant every kept in joined {
+      every later in sorted[at..] { kept.first <= later.first }
+    }
+
+    invariant every point: Point { covers(joined, point) == covers(sorted[..at], point) }
+
+    append(edit joined, range)
+  }
+
+  joined
+}
+
+fn append(edit ranges: List<Range>, range: Range) {
+  proved require is_canonical(ranges), every kept in ranges { kept.first <= range.first }
+  claim is_canonical(ranges), every kept in ranges { kept.first <= range.first }
+  claim every point: Point {
+    covers(ranges, point) == (covers(old ranges, point) or range.first <= point <= range.last)
+  }
+
+  if ranges.last() is some(top) and range.first <= top.last + 1 {
+    ranges[ranges.size - 1] = Range { first: top.first, last: max(top.last, range.last) }
+  } else {
+    ranges.push(range)
+  }
+}
