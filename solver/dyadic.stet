@@ -24,7 +24,7 @@ pub fn Dyadic.is_positive(self) -> Bool { @significand > 0 }
 
 pub fn Dyadic.negated(self) -> Dyadic { Dyadic { ..self, significand: -@significand } }
 
-// The power of two of the highest bit, for a number that isn't zero.
+// The power of two of the highest bit. For zero, it's one less than the exponent.
 pub fn Dyadic.top_exponent(self) -> Int { @exponent + bit_width(@significand) - 1 }
 
 // Multiplies two short numbers exactly.
@@ -62,6 +62,11 @@ pub fn Dyadic.over(self, divisor: Dyadic) -> Dyadic {
 pub data Floor { count: i128, is_exact: Bool }
 
 pub fn Floor.plus(self, steps: i128) -> Floor { Floor { ..self, count: @count + steps } }
+
+// The first step that's above the number, or with `or_equal`, that isn't below it.
+pub fn Floor.first_past(self, or_equal: Bool) -> i128 {
+  if @is_exact and or_equal { @count } else { @count + 1 }
+}
 
 // Rounds down to a multiple of 2^unit. The caller sees to it that the count fits an i128.
 pub fn Dyadic.floor(self, unit: Int) -> Floor {

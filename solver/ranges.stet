@@ -1,7 +1,10 @@
 // Sets of integers, kept as ranges.
 
+pub const lowest_point: i128 = Int.min_value()
+pub const highest_point: i128 = u64.max_value()
+
 // A value of any integer type of up to 64 bits, signed or not.
-pub type Point = i128 where -0x8000_0000_0000_0000 <= it <= 0xffff_ffff_ffff_ffff
+pub type Point = i128 where lowest_point <= it <= highest_point
 
 // The integers from first to last, including both.
 pub data Range { first: Point, last: Point } where first <= last
@@ -26,6 +29,10 @@ pub fn contains(ranges: [Range], point: Point) -> Bool {
 
   at = ranges.partition_point(range => range.last < point)
   at < ranges.size and ranges[at].first <= point
+}
+
+pub fn push_unless_empty(edit ranges: List<Range>, first: i128, last: i128) {
+  if first <= last { ranges.push(Range { first, last }) }
 }
 
 // Sorts the ranges, and joins those that overlap or touch.
