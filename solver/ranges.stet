@@ -69,3 +69,22 @@ fn append(edit ranges: List<Range>, range: Range) {
     ranges.push(range)
   }
 }
+
+// The parts of the ranges that are inside the bounds.
+pub fn clipped(ranges: [Range], bounds: Range) -> List<Range> {
+  claim every point: Point {
+    covers(result, point) == (covers(ranges, point) and bounds.first <= point <= bounds.last)
+  }
+
+  var inside = List<Range>()
+  for at, range in ranges {
+    invariant every point: Point {
+      covers(inside, point)
+        == (covers(ranges[..at], point) and bounds.first <= point <= bounds.last)
+    }
+
+    push_unless_empty(edit inside, max(range.first, bounds.first), min(range.last, bounds.last))
+  }
+
+  inside
+}

@@ -1,0 +1,146 @@
+// The number types that a chain can start from and compute in.
+
+import half { BF16, F16 }
+import ./solver/format { Format }
+import ./solver/ranges { Point, Range }
+
+// A type that a chain's steps can round to.
+pub trait IeeeFloat: Plain {
+  const format: Format
+  as_f64(self) -> F64 uses nothing
+}
+
+F64 is IeeeFloat {
+  format = :f64
+  fn as_f64(self) -> F64 { self }
+}
+
+F32 is IeeeFloat {
+  format = :f32
+  fn as_f64(self) -> F64 { self }
+}
+
+F16 is IeeeFloat {
+  format = :f16
+  fn as_f64(self) -> F64 { @to_f32() }
+}
+
+BF16 is IeeeFloat {
+  format = :bf16
+  fn as_f64(self) -> F64 { @to_f32() }
+}
+
+// A type of raw reading. Its *code* is the integer that screening compares: an integer's own value,
+// or a float's bits.
+pub trait Raw: Plain {
+  type Code: Integer
+  const float_format: Format? = none
+  code(self) -> Self.Code uses nothing
+}
+
+u8 is Raw {
+  fn code(self) -> u8 { self }
+}
+
+i8 is Raw {
+  fn code(self) -> i8 { self }
+}
+
+u16 is Raw {
+  fn code(self) -> u16 { self }
+}
+
+i16 is Raw {
+  fn code(self) -> i16 { self }
+}
+
+u32 is Raw {
+  fn code(self) -> u32 { self }
+}
+
+i32 is Raw {
+  fn code(self) -> i32 { self }
+}
+
+u64 is Raw {
+  fn code(self) -> u64 { self }
+}
+
+Int is Raw {
+  fn code(self) -> Int { self }
+}
+
+F64 is Raw {
+  float_format = :f64
+  fn code(self) -> u64 { @bits() }
+}
+
+F32 is Raw {
+  float_format = :f32
+  fn code(self) -> u32 { @bits() }
+}
+
+F16 is Raw {
+  float_format = :f16
+  fn code(self) -> u16 { @bits() }
+}
+
+BF16 is Raw {
+  float_format = :bf16
+  fn code(self) -> u16 { @bits() }
+}
+
+// Lets a bound be narrowed to the codes' own width, so that a vector holds as many as it can.
+pub trait Integer: Number {
+  const values: Range
+  as_point(self) -> Point uses nothing
+  from_point(point: Point) -> Self uses nothing
+}
+
+u8 is Integer {
+  values = Range { first: u8.min_value(), last: u8.max_value() }
+  fn as_point(self) -> Point { self }
+  fn from_point(point: Point) -> u8 { u8(point) }
+}
+
+i8 is Integer {
+  values = Range { first: i8.min_value(), last: i8.max_value() }
+  fn as_point(self) -> Point { self }
+  fn from_point(point: Point) -> i8 { i8(point) }
+}
+
+u16 is Integer {
+  values = Range { first: u16.min_value(), last: u16.max_value() }
+  fn as_point(self) -> Point { self }
+  fn from_point(point: Point) -> u16 { u16(point) }
+}
+
+i16 is Integer {
+  values = Range { first: i16.min_value(), last: i16.max_value() }
+  fn as_point(self) -> Point { self }
+  fn from_point(point: Point) -> i16 { i16(point) }
+}
+
+u32 is Integer {
+  values = Range { first: u32.min_value(), last: u32.max_value() }
+  fn as_point(self) -> Point { self }
+  fn from_point(point: Point) -> u32 { u32(point) }
+}
+
+i32 is Integer {
+  values = Range { first: i32.min_value(), last: i32.max_value() }
+  fn as_point(self) -> Point { self }
+  fn from_point(point: Point) -> i32 { i32(point) }
+}
+
+u64 is Integer {
+  values = Range { first: u64.min_value(), last: u64.max_value() }
+  fn as_point(self) -> Point { self }
+  fn from_point(point: Point) -> u64 { u64(point) }
+}
+
+Int is Integer {
+  values = Range { first: Int.min_value(), last: Int.max_value() }
+  fn as_point(self) -> Point { self }
+  fn from_point(point: Point) -> Int { Int(point) }
+}
