@@ -1,0 +1,81 @@
+const infinity = F32.infinity()
+
+test "a scaled, offset and narrowed reading passes just where the original code does" {
+  too_hot = Chain<u16, F64>.new().multiply(0.1).add(-40.0).to_f32().passing(:greater(25.3))
+  expect "{too_hot}" == "[654..=65535]"
+  for raw in 0..=0xffff {
+    expect too_hot.has(u16(raw)) == (F32(F64(raw) * 0.1 + -40.0) > 25.3)
+  }
+}
+
+test "the boundary isn't where it is on paper" {
+  // On paper 3 * 0.1 is 0.3, so the first reading above that would be 4.
+  expect "{Chain<u8, F64>.new().multiply(0.1).passing(:greater(0.3))}" == "[3..=255]"
+}
+
+test "a negative multiplier turns the range around" {
+  expect "{Chain<i8, F32>.new().multiply(-0.5).passing(:at_least(10.0))}" == "[-128..=-20]"
+}
+
+test "a test that nothing can pass has no ranges" {
+  chain = Chain<F32, F32>.new()
+  expect chain.passing(:greater(infinity)).is_empty()
+  expect chain.passing(:equal(F32.nan())).is_empty()
+  expect chain.multiply(0.0).passing(:greater(0.0)).is_empty()
+  expect chain.to_f64().passing(:equal(0.1)).is_empty()
+  expect Chain<u8, F32>.new().multiply(2.0).passing(:equal(7.0)).ranges == []
+}
+
+test "an even result keeps both of its ties, and an odd one neither" {
+  chain = Chain<i32, F32>.new().add(16_777_216.0)
+  expect "{chain.passing(:equal(16_777_220.0))}" == "[3..=5]"
+  expect "{chain.passing(:equal(16_777_222.0))}" == "[6..=6]"
+}
+
+test "the ends of the 64-bit integers round like any others" {
+  top = Chain<u64, F64>.new().passing(:equal(18_446_744_073_709_551_616.0))
+  expect top.ranges == [Range { first: u64.max_value() - 1023, last: u64.max_value() }]
+  bottom = Chain<Int, F64>.new().passing(:equal(-9_223_372_036_854_775_808.0))
+  expect bottom.ranges == [Range { first: Int.min_value(), last: Int.min_value() + 512 }]
+}
+
+test "narrowing overflows half a step past the largest float" {
+  overflows = Chain<F32, F32>.new().to_f16().to_f32().passing(:equal(infinity))
+  expect overflows.ranges == [Range { first: F32(65520.0).bits(), last: infinity.bits() }]
+}
+
+test "narrowing twice differs from narrowing once" {
+  raw = 1.0 + 1.0 / 2048.0 + 1e-12
+  above_one = Test.greater(F16.from_f32(1.0))
+  expect Chain<F64, F64>.new().to_f16().passing(above_one).has(raw)
+  expect not Chain<F64, F64>.new().to_f32().to_f16().passing(above_one).has(raw)
+}
+
+test "a fused multiply-add rounds once" {
+  chain = Chain<u8, F64>.new()
+  expect "{chain.multiply(0.1).subtract(1.0).passing(:greater(0.0))}" == "[11..=255]"
+  expect "{chain.mul_add(0.1, -1.0).passing(:greater(0.0))}" == "[10..=255]"
+}
+
+test "the smallest offset breaks a tie in a huge product" {
+  // Three times this factor is exactly halfway between two floats.
+  factor = (1.0 + F64.epsilon()).ldexp(1000)
+  limit = Test.at_least(3.0 * factor)
+  expect "{Chain<u8, F64>.new().mul_add(factor, 0.0).passing(limit)}" == "[3..=255]"
+  expect "{Chain<u8, F64>.new().mul_add(factor, -5e-324).passing(limit)}" == "[4..=255]"
+}
+
+test "an undefined result passes only is_nan and not_equal" {
+  chain = Chain<i8, F32>.new().multiply(infinity)
+  expect "{chain.passing(:is_nan)}" == "[0..=0]"
+  expect "{chain.passing(:at_most(infinity))}" == "[-128..=-1, 1..=127]"
+  expect "{chain.passing(:not_equal(infinity))}" == "[-128..=0]"
+  expect "{chain.subtract_from(infinity).passing(:is_nan)}" == "[0..=127]"
+}
+
+test "a raw float's ranges have every NaN's bits or none of them" {
+  expect Chain<F32, F64>.new().negate().passing(:is_nan).ranges == [
+    Range { first: 0x7f80_0001, last: 0x7fff_ffff },
+    Range { first: 0xff80_0001, last: 0xffff_ffff },
+  ]
+}

@@ -1,0 +1,121 @@
+// Inverts one rounded step: given the results that pass, it finds the inputs that give them.
+//
+// Each sign of the input is solved by itself. Between zero and infinity, an operation's exact
+// result only rises, only falls or stays flat as the magnitude grows. So a range of results comes
+// from one range of magnitudes, whose ends are where the exact result crosses two rounding
+// boundaries.
+
+import ./dyadic { Dyadic }
+import ./float_set { FloatSet }
+import ./format { Format, exact, mirrored }
+import ./ranges { Range, merged, push_unless_empty }
+
+// Adding, multiplying and converting are all cases of mul_add.
+pub type Operation = mul_add(F64, F64)
+
+// Adding -0 changes nothing, where adding +0 would lose the sign of a product that's -0.
+pub fn Operation.multiply(factor: F64) -> Operation { :mul_add(factor, -0.0) }
+
+// Changes a value only by rounding it to the result's format.
+pub const conversion = Operation.multiply(1.0)
+
+// The constants are floats of the input's format. The result's format is that of the next step's
+// input, or of the limit.
+pub data Step { input: Format, operation: Operation }
+
+table Sign | factor: F64 {
+  negative | -1.0
+  positive | 1.0
+}
+
+type Slope = rising | falling | flat
+
+// The inputs whose rounded results are in the set.
+pub fn Step.preimage(self, results: FloatSet) -> FloatSet {
+  var ranks = @magnitudes(:positive, results)
+  for range in @magnitudes(:negative, results) {
+    ranks.push(Range { first: mirrored(Int(range.last)), last: mirrored(Int(range.first)) })
+  }
+
+  // Every operation turns a NaN into a NaN.
+  FloatSet { format: @input, ranks: merged(ranks), has_nan: results.has_nan }
+}
+
+// The magnitudes of the inputs of one sign whose rounded results are in the set.
+fn Step.magnitudes(self, sign: Sign, results: FloatSet) -> List<Range> {
+  infinity = @input.infinity()
+  var found = List<Range>()
+  if results.has(@operation.unrounded(sign.factor * 0.0)) {
+    found.push(Range { first: 0, last: 0 })
+  }
+
+  slope = @operation.slope(sign)
+  if slope is not :flat {
+    for range in results.ranks {
+      low = @crossing(sign, slope, results.format, Int(range.first))
+      high = @crossing(sign, slope, results.format, Int(range.last) + 1)
+      (first, end) = if slope is :rising { (low, high) } else { (high, low) }
+      push_unless_empty(edit found, first, end - 1)
+    }
+  } else if results.has(@operation.unrounded(sign.factor)) {
+    found.push(Range { first: 1, last: infinity - 1 })
+  }
+
+  if results.has(@operation.unrounded(sign.factor * F64.infinity())) {
+    found.push(Range { first: infinity, last: infinity })
+  }
+
+  found
+}
+
+// The first magnitude above zero whose rounded result has risen to the rank, or has fallen below
+// it. That's infinity's magnitude if no finite input gets there.
+fn Step.crossing(self, sign: Sign, slope: Slope, output: Format, rank: Int) -> Int {
+  is_rising = slope is :rising
+  (at_once, not_at_all) = (1, @input.infinity())
+  if rank == output.lowest_rank() {
+    return if is_rising { at_once } else { not_at_all }
+  }
+
+  if rank > output.infinity() {
+    return if is_rising { not_at_all } else { at_once }
+  }
+
+  boundary = output.boundary_below(rank)
+  size = @operation.solve(sign, boundary.value)
+  if not size.is_positive() { return at_once }
+
+  // An input that lands on the boundary has crossed it if the tie rounds the way that it's going.
+  Int(@input.floor(size).first_past(or_equal: boundary.tie_rounds_up == is_rising))
+}
+
+fn Operation.slope(self, sign: Sign) -> Slope {
+  match self {
+    :mul_add(factor, offset) => if offset.is_finite() {
+      slope_of(sign.factor * factor)
+    } else {
+      :flat
+    }
+  }
+}
+
+fn slope_of(factor: F64) -> Slope {
+  if factor == 0.0 or not factor.is_finite() { return :flat }
+  if factor > 0.0 { :rising } else { :falling }
+}
+
+// For an operation that isn't flat, the size of the input whose exact result is the target. It's
+// zero or less if every input of this sign is past the target.
+fn Operation.solve(self, sign: Sign, target: Dyadic) -> Dyadic {
+  match self {
+    :mul_add(factor, offset) => target.plus(exact(-offset)).over(exact(sign.factor * factor))
+  }
+}
+
+// The result for a zero or an infinity, or for any input if the operation is flat. That's a zero,
+// an infinity, a NaN or the offset, so nothing is rounded and F64 gives every format's answer.
+fn Operation.unrounded(self, input: F64) -> F64 {
+  match self {
+    :mul_add(factor, offset) => input.mul_add(factor, offset)
+  }
+}
