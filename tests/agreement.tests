@@ -1,0 +1,116 @@
+// Compares the package's ranges with running generated chains forward.
+
+import half { BF16, F16 }
+import preimage { Range }
+import random { Rng }
+import ./plain { Precision, Program, Value }
+import ./programs { any_program, one_of, solved }
+
+table RawType | bits: Int | is_signed: Bool {
+  uint8       | 8         | false
+  int8        | 8         | true
+  uint16      | 16        | false
+  int16       | 16        | true
+  uint32      | 32        | false
+  int32       | 32        | true
+  uint64      | 64        | false
+  int64       | 64        | true
+  f64         | 64        | false
+  f32         | 32        | false
+  f16         | 16        | false
+  bf16        | 16        | false
+}
+
+fn RawType.lowest(self) -> i128 {
+  if @is_signed { -(i128(1) << (@bits - 1)) } else { 0 }
+}
+
+fn RawType.highest(self) -> i128 { @lowest() + (i128(1) << @bits) - 1 }
+
+fn RawType.solve(self, program: Program) -> List<Range> {
+  match self {
+    :uint8 => solved<u8>(program).ranges
+    :int8 => solved<i8>(program).ranges
+    :uint16 => solved<u16>(program).ranges
+    :int16 => solved<i16>(program).ranges
+    :uint32 => solved<u32>(program).ranges
+    :int32 => solved<i32>(program).ranges
+    :uint64 => solved<u64>(program).ranges
+    :int64 => solved<Int>(program).ranges
+    :f64 => solved<F64>(program).ranges
+    :f32 => solved<F32>(program).ranges
+    :f16 => solved<F16>(program).ranges
+    :bf16 => solved<BF16>(program).ranges
+  }
+}
+
+fn RawType.reading(self, code: i128, precision: Precision) -> F64 {
+  match self {
+    :f64 => precision.round(F64.from_bits(u64(code)))
+    :f32 => precision.round(F32.from_bits(u32(code)))
+    :f16 => precision.round(F16.from_bits(u16(code)).to_f32())
+    :bf16 => precision.round(BF16.from_bits(u16(code)).to_f32())
+    else => precision.round_integer(code)
+  }
+}
+
+// Some codes are made short, which gives small integers and subnormal floats.
+fn RawType.any_code(self, edit rng: Rng) -> i128 {
+  code = @lowest() + (rng.next() >> (64 - @bits))
+  if rng.chance(0.3) { code >> rng.below(@bits) } else { code }
+}
+
+fn RawType.any_program(self, edit rng: Rng, witness: i128) -> Program {
+  precision = if rng.chance(0.3) { Precision.f64 } else { one_of(edit rng, Precision.all) }
+  any_program(edit rng, Value { precision, number: @reading(witness, precision) })
+}
+
+// The codes of the type's ends, zeros and infinities.
+fn RawType.landmarks(self) -> List<i128> {
+  sign = i128(1) << (@bits - 1)
+  infinity: i128 = match self {
+    :f64 => 0x7ff0_0000_0000_0000
+    :f32 => 0x7f80_0000
+    :f16 => 0x7c00
+    :bf16 => 0x7f80
+    else => 0
+  }
+
+  [@lowest(), @highest(), 0, sign, infinity, sign + infinity]
+}
+
+fn expect_agreement(raw: RawType, program: Program, ranges: [Range], code: i128) {
+  is_inside = ranges.any(range => range.first <= code <= range.last)
+  if is_inside != program.passes(raw.reading(code, program.start)) {
+    panic("{ranges} is wrong about the {raw} with code {code}, in {program}")
+  }
+}
+
+test "generated chains agree at the ends of their ranges, and elsewhere" (seed: u64) {
+  var rng = random.new(seed)
+  for round in 0..240 {
+    raw = RawType.all[round % RawType.all.size]
+    witness = raw.any_code(edit rng)
+    program = raw.any_program(edit rng, witness)
+    ranges = raw.solve(program)
+    expect ranges.all(range => raw.lowest() <= range.first and range.last <= raw.highest())
+
+    var probes = raw.landmarks() + [witness]
+    for range in ranges { probes.extend([range.first, range.last]) }
+    for _ in 0..8 { probes.push(raw.any_code(edit rng)) }
+    for probe in probes {
+      for code in max(probe - 1, raw.lowest())..=min(probe + 1, raw.highest()) {
+        expect_agreement(raw, program, ranges, code)
+      }
+    }
+  }
+}
+
+test "generated chains agree on every reading of 8 or 16 bits" (seed: u64) {
+  var rng = random.new(seed)
+  raw = one_of(edit rng, RawType.all.filter(candidate => candidate.bits <= 16))
+  witness = raw.any_code(edit rng)
+  program = raw.any_program(edit rng, witness)
+  ranges = raw.solve(program)
+  for code in raw.lowest()..=raw.highest() { expect_agreement(raw, program, ranges, code) }
+}

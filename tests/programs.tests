@@ -1,0 +1,131 @@
+// Makes up programs for the plain version, and describes the same ones to the package.
+
+import half { BF16, F16 }
+import preimage { Chain, IeeeFloat, Passing, Raw, Test }
+import random { Rng }
+import ./plain { Comparison, Operator, Precision, Program, Step, Value }
+
+// Constants that are drawn blindly send nearly every reading to zero or infinity. So this follows
+// one reading through the chain, and draws many of them, and the limit, from near its value.
+pub fn any_program(edit rng: Rng, witness: Value) -> Program {
+  var steps = List<Step>(), value = witness
+  for _ in 0..rng.below(6) {
+    step: Step = if rng.chance(0.25) {
+      :convert(one_of(edit rng, Precision.all))
+    } else {
+      first = any_constant(edit rng, value)
+      second = any_constant(edit rng, Value { ..value, number: value.number * first })
+      :compute(one_of(edit rng, Operator.all), first, second)
+    }
+
+    steps.push(step)
+    value = value.after(step)
+  }
+
+  limit = if rng.chance(0.7) { value.number } else { any_constant(edit rng, value) }
+  Program { start: witness.precision, steps, comparison: one_of(edit rng, Comparison.all), limit }
+}
+
+pub fn one_of<T: Copy>(edit rng: Rng, choices: [T]) -> T { choices[rng.below(choices.size)] }
+
+// Zero, infinity, NaN, and each format's smallest and largest floats.
+const extremes = [
+  0.0,
+  F64.infinity(),
+  F64.nan(),
+  5e-324,
+  F64.max_value(),
+  1.4e-45,
+  3.4028234e38,
+  6e-8,
+  65504.0,
+  9.2e-41,
+  3.39e38,
+]
+
+fn any_constant(edit rng: Rng, near: Value) -> F64 {
+  size = match rng.below(10) {
+    0 => one_of(edit rng, extremes)
+    1 => F64.from_bits(rng.next())
+    2 => near.number
+    3 => near.number.ldexp(rng.between(-70, 70)) * rng.float()
+    4 => F64(1.0).ldexp(rng.between(-30, 30))
+    5 | 6 => F64(rng.between(1, 24)) / 4.0  // Short constants make ties common.
+    else => rng.float().ldexp(rng.between(-8, 8))
+  }
+
+  near.precision.round(if rng.chance(0.5) { size } else { -size })
+}
+
+pub fn solved<R: Raw>(program: Program) -> Passing<R> {
+  match program.start {
+    :f64 => finish(Chain<R, F64>.new(), program, 0)
+    :f32 => finish(Chain<R, F32>.new(), program, 0)
+    :f16 => finish(Chain<R, F16>.new(), program, 0)
+    :bf16 => finish(Chain<R, BF16>.new(), program, 0)
+  }
+}
+
+trait Constant { of_f64(number: F64) -> Self }
+
+F64 is Constant {
+  fn of_f64(number: F64) -> F64 { number }
+}
+
+F32 is Constant {
+  fn of_f64(number: F64) -> F32 { F32(number) }
+}
+
+F16 is Constant {
+  fn of_f64(number: F64) -> F16 { F16.from_f64(number) }
+}
+
+BF16 is Constant {
+  fn of_f64(number: F64) -> BF16 { BF16.from_f64(number) }
+}
+
+// Adds the program's steps from the given one on, and solves its test.
+fn finish<R: Raw, F: IeeeFloat + Constant>(
+  chain: Chain<R, F>,
+  program: Program,
+  at: Size,
+) -> Passing<R> {
+  step = program.steps.get(at)
+    else return chain.passing(test_of(program.comparison, F.of_f64(program.limit)))
+  match step {
+    :compute(operator, a, b) =>
+      finish(extended(chain, operator, F.of_f64(a), F.of_f64(b)), program, at + 1)
+    :convert(:f64) => finish(chain.to_f64(), program, at + 1)
+    :convert(:f32) => finish(chain.to_f32(), program, at + 1)
+    :convert(:f16) => finish(chain.to_f16(), program, at + 1)
+    :convert(:bf16) => finish(chain.to_bf16(), program, at + 1)
+  }
+}
+
+fn extended<R: Raw, F: IeeeFloat>(
+  chain: Chain<R, F>,
+  operator: Operator,
+  a: F,
+  b: F,
+) -> Chain<R, F> {
+  match operator {
+    :multiply => chain.multiply(a)
+    :add => chain.add(a)
+    :subtract => chain.subtract(a)
+    :subtract_from => chain.subtract_from(a)
+    :mul_add => chain.mul_add(a, b)
+    :negate => chain.negate()
+  }
+}
+
+fn test_of<F: IeeeFloat>(comparison: Comparison, limit: F) -> Test<F> {
+  match comparison {
+    :less => :less(limit)
+    :at_most => :at_most(limit)
+    :greater => :greater(limit)
+    :at_least => :at_least(limit)
+    :equal => :equal(limit)
+    :not_equal => :not_equal(limit)
+    :is_nan => :is_nan
+  }
+}
