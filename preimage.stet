@@ -68,6 +68,20 @@ pub fn Chain.mul_add(take self, factor: F, offset: F) -> Chain<R, F> {
   @then(:mul_add(factor.as_f64(), offset.as_f64()))
 }
 
+// x / divisor
+pub fn Chain.divide(take self, divisor: F) -> Chain<R, F> { @then(:divide(divisor.as_f64())) }
+
+// dividend / x
+pub fn Chain.divide_into(take self, dividend: F) -> Chain<R, F> {
+  @then(:divide_into(dividend.as_f64()))
+}
+
+// The square root of x, which is a NaN if x is below zero.
+pub fn Chain.sqrt(take self) -> Chain<R, F> { @then(:sqrt) }
+
+// x without its sign.
+pub fn Chain.abs(take self) -> Chain<R, F> { @then(:abs) }
+
 // -x
 pub fn Chain.negate(take self) -> Chain<R, F> { @then(Operation.multiply(-1.0)) }
 

@@ -79,3 +79,34 @@ test "a raw float's ranges have every NaN's bits or none of them" {
     Range { first: 0xff80_0001, last: 0xffff_ffff },
   ]
 }
+
+test "dividing by ten differs from multiplying by a tenth" {
+  expect "{Chain<u8, F64>.new().divide(10.0).passing(:equal(0.3))}" == "[3..=3]"
+  expect Chain<u8, F64>.new().multiply(0.1).passing(:equal(0.3)).is_empty()
+}
+
+test "a division by zero goes by the zero's sign" {
+  chain = Chain<i8, F32>.new()
+  expect "{chain.divide(-0.0).passing(:equal(infinity))}" == "[-128..=-1]"
+  expect "{chain.divide_into(1.0).passing(:greater(0.0))}" == "[0..=127]"
+  expect "{chain.negate().divide_into(1.0).passing(:greater(0.0))}" == "[-128..=-1]"
+  expect "{chain.negate().add(0.0).divide_into(1.0).passing(:greater(0.0))}" == "[-128..=0]"
+  expect "{chain.subtract_from(5.0).divide_into(1.0).passing(:equal(infinity))}" == "[5..=5]"
+}
+
+test "a result that underflows keeps its sign" {
+  vanished = Chain<i8, F64>.new().multiply(1e-300).to_f32()
+  expect "{vanished.passing(:equal(0.0))}" == "[-128..=127]"
+  expect "{vanished.divide_into(1.0).passing(:less(0.0))}" == "[-128..=-1]"
+}
+
+test "a square root is undefined below zero, but not at -0" {
+  root = Chain<i8, F32>.new().negate().sqrt()
+  expect "{root.passing(:is_nan)}" == "[1..=127]"
+  expect "{root.passing(:at_most(3.0))}" == "[-9..=0]"
+}
+
+test "each absolute value can double the ranges" {
+  near_fifty = Chain<i8, F32>.new().abs().subtract(50.0).abs().passing(:equal(2.0))
+  expect "{near_fifty}" == "[-52..=-52, -48..=-48, 48..=48, 52..=52]"
+}

@@ -11,7 +11,7 @@ import ./format { Format, exact, mirrored }
 import ./ranges { Range, merged, push_unless_empty }
 
 // Adding, multiplying and converting are all cases of mul_add.
-pub type Operation = mul_add(F64, F64)
+pub type Operation = mul_add(F64, F64) | divide(F64) | divide_into(F64) | sqrt | abs
 
 // Adding -0 changes nothing, where adding +0 would lose the sign of a product that's -0.
 pub fn Operation.multiply(factor: F64) -> Operation { :mul_add(factor, -0.0) }
@@ -82,7 +82,7 @@ fn Step.crossing(self, sign: Sign, slope: Slope, output: Format, rank: Int) -> I
   }
 
   boundary = output.boundary_below(rank)
-  size = @operation.solve(sign, boundary.value)
+  size = @operation.solve(sign, boundary.value) else return not_at_all
   if not size.is_positive() { return at_once }
 
   // An input that lands on the boundary has crossed it if the tie rounds the way that it's going.
@@ -91,11 +91,12 @@ fn Step.crossing(self, sign: Sign, slope: Slope, output: Format, rank: Int) -> I
 
 fn Operation.slope(self, sign: Sign) -> Slope {
   match self {
-    :mul_add(factor, offset) => if offset.is_finite() {
-      slope_of(sign.factor * factor)
-    } else {
-      :flat
-    }
+    :mul_add(_, offset) if not offset.is_finite() => :flat
+    :mul_add(factor, _) => slope_of(sign.factor * factor)
+    :divide(divisor) => slope_of(sign.factor * divisor)
+    :divide_into(dividend) => slope_of(-sign.factor * dividend)
+    :sqrt => if sign is :positive { :rising } else { :flat }
+    :abs => :rising
   }
 }
 
@@ -105,10 +106,18 @@ fn slope_of(factor: F64) -> Slope {
 }
 
 // For an operation that isn't flat, the size of the input whose exact result is the target. It's
-// zero or less if every input of this sign is past the target.
-fn Operation.solve(self, sign: Sign, target: Dyadic) -> Dyadic {
+// zero or less if every input of this sign is past the target, and none if no input gets there.
+fn Operation.solve(self, sign: Sign, target: Dyadic) -> Dyadic? {
   match self {
     :mul_add(factor, offset) => target.plus(exact(-offset)).over(exact(sign.factor * factor))
+    :divide(divisor) => target.times(exact(sign.factor * divisor))
+    :divide_into(dividend) => {
+      // The quotient closes in on zero from one side, so it only meets targets on that side.
+      top = exact(sign.factor * dividend)
+      if top.significand.sign() == target.significand.sign() { top.over(target) } else { none }
+    }
+    :sqrt => if target.is_positive() { target.times(target) } else { dyadic.zero }
+    :abs => target
   }
 }
 
@@ -117,5 +126,9 @@ fn Operation.solve(self, sign: Sign, target: Dyadic) -> Dyadic {
 fn Operation.unrounded(self, input: F64) -> F64 {
   match self {
     :mul_add(factor, offset) => input.mul_add(factor, offset)
+    :divide(divisor) => input / divisor
+    :divide_into(dividend) => dividend / input
+    :sqrt => input.sqrt()
+    :abs => input.abs()
   }
 }

@@ -4,7 +4,17 @@ import half { BF16, BF16Pair, F16, F16Pair }
 
 pub type Precision = f64 | f32 | f16 | bf16
 
-pub type Operator = multiply | add | subtract | subtract_from | mul_add | negate
+pub type Operator =
+  | multiply
+  | add
+  | subtract
+  | subtract_from
+  | mul_add
+  | negate
+  | divide
+  | divide_into
+  | sqrt
+  | abs
 
 // Values of every precision are carried in F64s. Only mul_add uses the second constant.
 pub type Step = compute(Operator, F64, F64) | convert(Precision)
@@ -57,6 +67,10 @@ fn Value.computed(self, operator: Operator, a: F64, b: F64) -> F64 {
     :subtract_from => a - @number
     :mul_add => @fused(a, b)
     :negate => -@number
+    :divide => @number / a
+    :divide_into => a / @number
+    :sqrt => @number.sqrt()
+    :abs => @number.abs()
   }
 }
 

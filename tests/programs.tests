@@ -115,6 +115,10 @@ fn extended<R: Raw, F: IeeeFloat>(
     :subtract_from => chain.subtract_from(a)
     :mul_add => chain.mul_add(a, b)
     :negate => chain.negate()
+    :divide => chain.divide(a)
+    :divide_into => chain.divide_into(a)
+    :sqrt => chain.sqrt()
+    :abs => chain.abs()
   }
 }
 
