@@ -93,7 +93,10 @@ BF16 is Raw {
 // Lets a bound be narrowed to the codes' own width, so that a vector holds as many as it can.
 pub trait Integer: Number {
   const values: Range
+
   as_point(self) -> Point uses nothing
+    claim Self.values.has(result)
+
   from_point(point: Point) -> Self uses nothing
 }
 

@@ -1,11 +1,14 @@
 // The answer to a test: the raw values that pass it.
 
 import ./numbers { Integer, Raw }
-import ./solver/ranges as sets { Range, covers, is_canonical }
+import ./solver/ranges as sets { Point, Range, covers, is_canonical }
 
 // A set of raw values of type R. If R is a float, the ranges are of its bit patterns.
 pub type Passing<R: Raw> { pub readonly ranges: List<Range> }
   claim is_canonical(@ranges)
+  claim every point: Point {
+    if covers(@ranges, point) { R.Code.values.has(point) }
+  }
 
 Passing is Equal
 
@@ -14,7 +17,11 @@ Passing<R: Raw> is Shown {
 }
 
 // Keeps the parts of the ranges that are codes of R.
-internal fn Passing.within<R: Raw>(ranges: [Range]) -> Passing<R> {
+internal fn Passing.within(ranges: [Range]) -> Passing<R> {
+  claim every point: Point {
+    covers(result.ranges, point) == (covers(ranges, point) and R.Code.values.has(point))
+  }
+
   Passing { ranges: sets.merged(sets.clipped(ranges, R.Code.values)) }
 }
 
@@ -27,3 +34,24 @@ pub fn Passing.has(self, raw: R) -> Bool {
 
 // Whether nothing can pass.
 pub fn Passing.is_empty(self) -> Bool { @ranges.is_empty() }
+
+// The readings that pass either test.
+pub fn Passing.union(self, other: Passing<R>) -> Passing<R> {
+  claim every raw: R { result.has(raw) == (@has(raw) or other.has(raw)) }
+
+  Passing<R>.within(@ranges + other.ranges)
+}
+
+// The readings that pass both tests, such as a lower limit and an upper one.
+pub fn Passing.intersection(self, other: Passing<R>) -> Passing<R> {
+  claim every raw: R { result.has(raw) == (@has(raw) and other.has(raw)) }
+
+  @complement().union(other.complement()).complement()
+}
+
+// The readings that fail the test. That's not the opposite comparison, which a NaN fails too.
+pub fn Passing.complement(self) -> Passing<R> {
+  claim every raw: R { result.has(raw) != @has(raw) }
+
+  Passing<R>.within(sets.gaps(@ranges))
+}

@@ -110,3 +110,18 @@ test "each absolute value can double the ranges" {
   near_fifty = Chain<i8, F32>.new().abs().subtract(50.0).abs().passing(:equal(2.0))
   expect "{near_fifty}" == "[-52..=-52, -48..=-48, 48..=48, 52..=52]"
 }
+
+test "two limits make a band" {
+  chain = Chain<i16, F32>.new().multiply(0.25)
+  inside = chain.passing(:at_least(-1.0)).intersection(chain.passing(:less(2.0)))
+  outside = chain.passing(:less(-1.0)).union(chain.passing(:at_least(2.0)))
+  expect "{inside}" == "[-4..=7]"
+  expect "{outside}" == "[-32768..=-5, 8..=32767]"
+  expect inside.complement() == outside and inside.intersection(outside).is_empty()
+}
+
+test "the complement of a comparison has the undefined results" {
+  root = Chain<i8, F32>.new().sqrt()
+  expect "{root.passing(:at_least(3.0))}" == "[9..=127]"
+  expect "{root.passing(:less(3.0)).complement()}" == "[-128..=-1, 9..=127]"
+}

@@ -13,6 +13,8 @@ Range is Shown {
   fn text(self) -> Text { "{@first}..={@last}" }
 }
 
+pub fn Range.has(self, point: Point) -> Bool { @first <= point <= @last }
+
 pub spec fn covers(ranges: [Range], point: Point) -> Bool {
   any range in ranges { range.first <= point <= range.last }
 }
@@ -87,4 +89,24 @@ pub fn clipped(ranges: [Range], bounds: Range) -> List<Range> {
   }
 
   inside
+}
+
+// Every Point that the ranges leave out.
+pub fn gaps(ranges: [Range]) -> List<Range> {
+  proved require is_canonical(ranges)
+  claim every point: Point { covers(result, point) != covers(ranges, point) }
+
+  var between = List<Range>(), next = lowest_point
+  for at, range in ranges {
+    invariant next == if at == 0 { lowest_point } else { ranges[at - 1].last + 1 }
+    invariant every point: Point {
+      covers(between, point) == (point < next and not covers(ranges, point))
+    }
+
+    push_unless_empty(edit between, next, range.first - 1)
+    next = range.last + 1
+  }
+
+  push_unless_empty(edit between, next, highest_point)
+  between
 }
