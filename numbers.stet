@@ -98,52 +98,72 @@ pub trait Integer: Number {
     claim Self.values.has(result)
 
   from_point(point: Point) -> Self uses nothing
+
+  // Takes one comparison and not two, since a number below `first` wraps around to a huge distance.
+  is_between(self, first: Self, last: Self) -> Bool uses nothing
+    claim if first <= last { result == (first <= self <= last) }
 }
 
 u8 is Integer {
   values = Range { first: u8.min_value(), last: u8.max_value() }
   fn as_point(self) -> Point { self }
   fn from_point(point: Point) -> u8 { u8(point) }
+  fn is_between(self, first: u8, last: u8) -> Bool { self -% first <= last -% first }
 }
 
 i8 is Integer {
   values = Range { first: i8.min_value(), last: i8.max_value() }
   fn as_point(self) -> Point { self }
   fn from_point(point: Point) -> i8 { i8(point) }
+  fn is_between(self, first: i8, last: i8) -> Bool {
+    u8.wrap(self -% first) <= u8.wrap(last -% first)
+  }
 }
 
 u16 is Integer {
   values = Range { first: u16.min_value(), last: u16.max_value() }
   fn as_point(self) -> Point { self }
   fn from_point(point: Point) -> u16 { u16(point) }
+  fn is_between(self, first: u16, last: u16) -> Bool { self -% first <= last -% first }
 }
 
 i16 is Integer {
   values = Range { first: i16.min_value(), last: i16.max_value() }
   fn as_point(self) -> Point { self }
   fn from_point(point: Point) -> i16 { i16(point) }
+  fn is_between(self, first: i16, last: i16) -> Bool {
+    u16.wrap(self -% first) <= u16.wrap(last -% first)
+  }
 }
 
 u32 is Integer {
   values = Range { first: u32.min_value(), last: u32.max_value() }
   fn as_point(self) -> Point { self }
   fn from_point(point: Point) -> u32 { u32(point) }
+  fn is_between(self, first: u32, last: u32) -> Bool { self -% first <= last -% first }
 }
 
 i32 is Integer {
   values = Range { first: i32.min_value(), last: i32.max_value() }
   fn as_point(self) -> Point { self }
   fn from_point(point: Point) -> i32 { i32(point) }
+  fn is_between(self, first: i32, last: i32) -> Bool {
+    u32.wrap(self -% first) <= u32.wrap(last -% first)
+  }
 }
 
 u64 is Integer {
   values = Range { first: u64.min_value(), last: u64.max_value() }
   fn as_point(self) -> Point { self }
   fn from_point(point: Point) -> u64 { u64(point) }
+  fn is_between(self, first: u64, last: u64) -> Bool { self -% first <= last -% first }
 }
 
 Int is Integer {
   values = Range { first: Int.min_value(), last: Int.max_value() }
   fn as_point(self) -> Point { self }
   fn from_point(point: Point) -> Int { Int(point) }
+  fn is_between(self, first: Int, last: Int) -> Bool {
+    u64.wrap(self -% first) <= u64.wrap(last -% first)
+  }
 }

@@ -1,6 +1,8 @@
 // The answer to a test: the raw values that pass it.
 
+import bitset { BitSet }
 import ./numbers { Integer, Raw }
+import ./screening
 import ./solver/ranges as sets { Point, Range, covers, is_canonical }
 
 // A set of raw values of type R. If R is a float, the ranges are of its bit patterns.
@@ -30,6 +32,22 @@ pub fn Passing.has(self, raw: R) -> Bool {
   claim result == covers(@ranges, raw.code().as_point())
 
   sets.contains(@ranges, raw.code().as_point())
+}
+
+// The positions of the readings that pass.
+pub fn Passing.screen(self, raws: [R]) -> BitSet {
+  tested claim every at in 0..raws.size + 64 {
+    result.has(at) == (at < raws.size and @has(raws[at]))
+  }
+
+  BitSet.of_words(screening.mask_words(@ranges, raws))
+}
+
+// How many of the readings pass.
+pub fn Passing.count(self, raws: [R]) -> Size {
+  tested claim result == raws.count(raw => @has(raw))
+
+  screening.count(@ranges, raws)
 }
 
 // Whether nothing can pass.
