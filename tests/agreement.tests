@@ -3,8 +3,8 @@
 import half { BF16, F16 }
 import preimage { Range }
 import random { Rng }
-import ./plain { Precision, Program, Value }
-import ./programs { any_program, one_of, solved }
+import ./plain { Comparison, Operator, Precision, Program, Value }
+import ./programs { any_program, extremes, one_of, solved }
 
 table RawType | bits: Int | is_signed: Bool {
   uint8       | 8         | false
@@ -86,21 +86,46 @@ fn expect_agreement(raw: RawType, program: Program, ranges: [Range], code: i128)
   }
 }
 
+// Tries the given codes, the landmarks and the ends of the ranges, and each one's neighbors.
+fn expect_agreement_around(raw: RawType, program: Program, codes: [i128]) {
+  ranges = raw.solve(program)
+  expect ranges.all(range => raw.lowest() <= range.first and range.last <= raw.highest())
+
+  var probes = raw.landmarks() + codes
+  for range in ranges { probes.extend([range.first, range.last]) }
+  for probe in probes {
+    for code in max(probe - 1, raw.lowest())..=min(probe + 1, raw.highest()) {
+      expect_agreement(raw, program, ranges, code)
+    }
+  }
+}
+
 test "generated chains agree at the ends of their ranges, and elsewhere" (seed: u64) {
   var rng = random.new(seed)
   for round in 0..240 {
     raw = RawType.all[round % RawType.all.size]
-    witness = raw.any_code(edit rng)
-    program = raw.any_program(edit rng, witness)
-    ranges = raw.solve(program)
-    expect ranges.all(range => raw.lowest() <= range.first and range.last <= raw.highest())
+    codes = List.filled_by(9, _ => raw.any_code(edit rng))
+    expect_agreement_around(raw, raw.any_program(edit rng, witness: codes[0]), codes)
+  }
+}
 
-    var probes = raw.landmarks() + [witness]
-    for range in ranges { probes.extend([range.first, range.last]) }
-    for _ in 0..8 { probes.push(raw.any_code(edit rng)) }
-    for probe in probes {
-      for code in max(probe - 1, raw.lowest())..=min(probe + 1, raw.highest()) {
-        expect_agreement(raw, program, ranges, code)
+test "every step agrees with every extreme constant and limit" {
+  (raw, start) = each((RawType.f64, Precision.f64), (:f32, :f32), (:f16, :f16), (:bf16, :bf16))
+  operator = each(Operator.all)
+  constants = (extremes.list() + [1.0]).flat_map(size => [start.round(size), start.round(-size)])
+  offsets = if operator is :mul_add { constants[..] } else { constants[..1] }
+  for a in constants {
+    for b in offsets {
+      for limit in constants {
+        program = Program {
+          start,
+          steps: [:compute(operator, a, b)],
+          comparison: :not_equal,
+          limit,
+        }
+
+        expect_agreement_around(raw, program, [])
+        expect_agreement_around(raw, Program { ..program, comparison: :less }, [])
       }
     }
   }

@@ -29,7 +29,7 @@ pub fn any_program(edit rng: Rng, witness: Value) -> Program {
 pub fn one_of<T: Copy>(edit rng: Rng, choices: [T]) -> T { choices[rng.below(choices.size)] }
 
 // Zero, infinity, NaN, and each format's smallest and largest floats.
-const extremes = [
+pub const extremes = [
   0.0,
   F64.infinity(),
   F64.nan(),

@@ -1,0 +1,6 @@
+#!/bin/sh
+set -e
+
+# Only an optimized build is quick enough for this, and only it uses real vector instructions.
+stet build tests/every_32_bit_reading.stet -o tmp/every_32_bit_reading
+tmp/every_32_bit_reading
