@@ -95,7 +95,7 @@ pub trait Integer: Number {
   const values: Range
 
   as_point(self) -> Point uses nothing
-    claim Self.values.has(result)
+    claim Self.values.has(result) and Self.from_point(result) == self
 
   from_point(point: Point) -> Self uses nothing
 

@@ -51,7 +51,12 @@ pub fn Passing.count(self, raws: [R]) -> Size {
 }
 
 // Whether nothing can pass.
-pub fn Passing.is_empty(self) -> Bool { @ranges.is_empty() }
+pub fn Passing.is_empty(self) -> Bool {
+  claim result == every point: Point { not covers(@ranges, point) }
+
+  prove if @ranges.size > 0 { covers(@ranges, @ranges[0].first) }
+  @ranges.is_empty()
+}
 
 // The readings that pass either test.
 pub fn Passing.union(self, other: Passing<R>) -> Passing<R> {

@@ -1,0 +1,31 @@
+// A generic function is proved for the types that it's used with, so this uses them all. The
+// package's users can't import it.
+
+import half { BF16, F16 }
+import ./numbers { Raw }
+import ./passing { Passing }
+import ./solver/ranges { Range }
+
+// No reading both passes and fails a test, and none does neither.
+fn is_split<R: Raw>(ranges: [Range], raw: R) -> Bool {
+  claim result
+
+  passes = Passing<R>.within(ranges)
+  rest = passes.complement()
+  passes.union(rest).has(raw)
+    and not passes.intersection(rest).has(raw)
+    and not (passes.is_empty() and rest.is_empty())
+}
+
+pub fn splits_u8(ranges: [Range], raw: u8) -> Bool { is_split(ranges, raw) }
+pub fn splits_i8(ranges: [Range], raw: i8) -> Bool { is_split(ranges, raw) }
+pub fn splits_u16(ranges: [Range], raw: u16) -> Bool { is_split(ranges, raw) }
+pub fn splits_i16(ranges: [Range], raw: i16) -> Bool { is_split(ranges, raw) }
+pub fn splits_u32(ranges: [Range], raw: u32) -> Bool { is_split(ranges, raw) }
+pub fn splits_i32(ranges: [Range], raw: i32) -> Bool { is_split(ranges, raw) }
+pub fn splits_u64(ranges: [Range], raw: u64) -> Bool { is_split(ranges, raw) }
+pub fn splits_int(ranges: [Range], raw: Int) -> Bool { is_split(ranges, raw) }
+pub fn splits_f64(ranges: [Range], raw: F64) -> Bool { is_split(ranges, raw) }
+pub fn splits_f32(ranges: [Range], raw: F32) -> Bool { is_split(ranges, raw) }
+pub fn splits_f16(ranges: [Range], raw: F16) -> Bool { is_split(ranges, raw) }
+pub fn splits_bf16(ranges: [Range], raw: BF16) -> Bool { is_split(ranges, raw) }
