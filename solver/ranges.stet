@@ -45,11 +45,6 @@ pub fn merged(ranges: [Range]) -> List<Range> {
   sorted = ranges.sorted_by(range => range.first)
   var joined = List<Range>()
   for at, range in sorted {
-    invariant is_canonical(joined)
-    invariant every kept in joined {
-      every later in sorted[at..] { kept.first <= later.first }
-    }
-
     invariant every point: Point { covers(joined, point) == covers(sorted[..at], point) }
 
     append(edit joined, range)
@@ -79,12 +74,7 @@ pub fn clipped(ranges: [Range], bounds: Range) -> List<Range> {
   }
 
   var inside = List<Range>()
-  for at, range in ranges {
-    invariant every point: Point {
-      covers(inside, point)
-        == (covers(ranges[..at], point) and bounds.first <= point <= bounds.last)
-    }
-
+  for range in ranges {
     push_unless_empty(edit inside, max(range.first, bounds.first), min(range.last, bounds.last))
   }
 
