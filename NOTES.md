@@ -11,3 +11,8 @@
 4. My ranges are in ascending order, none is empty, no two overlap or touch, and they hold only values that my raw type can have.
 5. Screening an array picks out every reading that's inside the ranges, and no other.
 6. Whatever constants and limit I give, I get an answer and not a crash.
+
+## Other rules
+- A raw integer 0 converts to +0. The sign of a zero only shows after `divide_into`, where it picks the infinity.
+- All the NaN patterns of a raw float pass or fail together, whatever their sign or payload.
+- Converting a reading to F16 or BF16 rounds once. Code that goes by way of F32 rounds twice, and its chain has to start in F32.

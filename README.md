@@ -1,3 +1,82 @@
 # preimage
 
-A Stet package that works backward through a chain of rounded floating-point steps, to find exactly which raw inputs will pass a comparison.
+A Stet package that works backward through a chain of rounded floating-point steps, to find exactly which raw readings will pass a comparison.
+
+On paper, `F32(raw) * 0.01 - 40.0 >= 30.7` holds from 7070 up. In floats it holds from 7071, because every step rounds. This package inverts each step's rounding interval with integer arithmetic, and returns the ranges of raw values that really pass. Whole arrays can then be screened by comparing integers.
+
+## Use it
+Add the package to your project with `stet add PATH/TO/THIS/FOLDER lab/preimage`, and describe your code step by step:
+
+```stet
+import lab/preimage { Chain }
+
+fn main() {
+  // The original test is `F32(F64(raw) * 0.1 - 40.0) > 25.3`, where raw is a u16.
+  celsius = Chain<u16, F64>.new().multiply(0.1).subtract(40.0).to_f32()
+  too_hot = celsius.passing(:greater(25.3))
+  Console.print("{too_hot.ranges}")  // [654..=65535]
+
+  readings: List<u16> = [612, 653, 654, 700]
+  Console.print("{too_hot.screen(readings).list()}")  // [2, 3]
+
+  mild = celsius.passing(:at_least(18.0)).intersection(too_hot.complement())
+  Console.print("{mild.ranges}")  // [580..=653]
+}
+```
+
+demo/main.stet is another program to start from. Build it with `stet build demo/main.stet -o tmp/demo`, and run `tmp/demo`.
+
+### Chains
+`Chain<R, F>.new()` starts with a raw reading of type R, converted to the float type F. F is F64, F32, or `half`'s F16 or BF16. R is any of those, or u8, i8, u16, i16, u32, i32, u64 or Int.
+
+| Step | Computes |
+|-|-|
+| `multiply(c)`, `divide(c)`, `divide_into(c)` | `x * c`, `x / c`, `c / x` |
+| `add(c)`, `subtract(c)`, `subtract_from(c)` | `x + c`, `x - c`, `c - x` |
+| `mul_add(a, b)` | `x * a + b`, fused, so that it rounds once |
+| `negate()`, `abs()`, `sqrt()` | `-x`, `x.abs()`, `x.sqrt()` |
+| `to_f64()`, `to_f32()`, `to_f16()`, `to_bf16()` | x in another float type |
+
+Each step rounds to the nearest float, with ties to even. Constants and limits have the chain's type at that point, and may be negative, zero, infinite or NaN.
+
+The chain has to match what the original code really does. In C, comparing a `float` with `25.3` widens it first, so add `to_f64()`. If your compiler fuses a multiply and an add, use `mul_add`.
+
+### Answers
+`chain.passing(test)` takes `:less(limit)`, `:at_most(limit)`, `:greater(limit)`, `:at_least(limit)`, `:equal(limit)`, `:not_equal(limit)` or `:is_nan`. A NaN passes only the last two. The answer is a `Passing<R>`:
+
+| Member | Gives |
+|-|-|
+| `ranges` | The ranges that pass, each from `first` to `last` inclusive. The ends are i128s, which compare with any integer |
+| `is_empty()` | Whether nothing can pass, in which case there are no ranges |
+| `has(raw)` | Whether one reading passes |
+| `screen(raws)` | The positions of the readings that pass, as a `bitset.BitSet` |
+| `count(raws)` | How many of the readings pass |
+| `intersection(other)`, `union(other)`, `complement()` | The answer for tests that are combined by `and`, `or` and `not` |
+
+If R is a float, the ranges are of its bit patterns, as `bits()` gives them. The F32s below 1.0 are then two ranges: `0..=0x3f7f_ffff`, and the negative ones, `0x8000_0000..=0xff80_0000`.
+
+## Speed
+Solving a chain like the one above takes about 0.5 microseconds. These are nanoseconds for each reading, on one core with AVX-512, from bench/main.stet. The times in brackets are for running that chain's float code on vectors.
+
+| Raw type | 65,536 readings | 67 million readings |
+|-|-|-|
+| u16 | 0.02 (0.14) | 0.06 (0.14) |
+| i32 | 0.04 (0.12) | 0.14 (0.17) |
+| F32 | 0.06 (0.12) | 0.14 (0.15) |
+| F64 | 0.09 (0.08) | 0.27 (0.25) |
+
+A large array goes as fast as memory can supply it. A longer chain costs no more to screen, but more ranges do. Most answers have a few, though each `abs` can double them.
+
+## What's proved, and what's tested
+These are proved, for all twelve raw types:
+- An answer's ranges ascend, never overlap or touch, and stay within the raw type's limits.
+- `has` is true exactly for the readings in the ranges, and `is_empty` exactly when there are none. Each type's limits, and taking a float's bits, are only tested.
+- `union`, `intersection` and `complement` have exactly the readings that are in either answer, in both, and not in the answer.
+
+These are only tested:
+- **The ranges hold exactly the readings that the chain passes,** and so are empty if it passes none. Generated chains are run forward on real floats, on every reading of 8 or 16 bits, and for wider types around the ends of each range and at random. Each step is also tried with zeros, infinities, NaN, and the largest and smallest floats as its constants and limit. Three chains are checked on all 2^32 readings.
+- `screen` and `count` agree with `has`.
+- No chain makes the package panic. Its integer arithmetic is checked for overflow at run time, wherever that isn't proved.
+
+## How it works
+The comparison becomes a set of floats (solver/float_set.stet). For each step, from the last to the first, solver/format.stet finds the real numbers at which rounding enters and leaves each range of the set, and solver/step.stet solves for the inputs that reach them. solver/dyadic.stet does that arithmetic in 128-bit integers.
