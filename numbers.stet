@@ -2,7 +2,7 @@
 
 import half { BF16, F16 }
 import ./solver/format { Format }
-import ./solver/ranges { Point, Range }
+import ./solver/ranges { Point, Range, highest_point }
 
 // A type that a chain's steps can round to.
 pub trait IeeeFloat: Plain {
@@ -35,6 +35,11 @@ BF16 is IeeeFloat {
 pub trait Raw: Plain {
   type Code: Integer
   const float_format: Format? = none
+
+  // No reading has a higher code. `bits` gives every NaN the same positive pattern, so an F32's or
+  // an F64's codes stop at minus infinity.
+  const highest_code: Point = highest_point
+
   code(self) -> Self.Code uses nothing
 }
 
@@ -72,11 +77,13 @@ Int is Raw {
 
 F64 is Raw {
   float_format = :f64
+  highest_code = 0xfff0_0000_0000_0000
   fn code(self) -> u64 { @bits() }
 }
 
 F32 is Raw {
   float_format = :f32
+  highest_code = 0xff80_0000
   fn code(self) -> u32 { @bits() }
 }
 
@@ -93,6 +100,7 @@ BF16 is Raw {
 // Lets a bound be narrowed to the codes' own width, so that a vector holds as many as it can.
 pub trait Integer: Number {
   const values: Range
+  const bytes: Size
 
   as_point(self) -> Point uses nothing
     claim Self.values.has(result) and Self.from_point(result) == self
@@ -106,6 +114,7 @@ pub trait Integer: Number {
 
 u8 is Integer {
   values = Range { first: u8.min_value(), last: u8.max_value() }
+  bytes = 1
   fn as_point(self) -> Point { self }
   fn from_point(point: Point) -> u8 { u8(point) }
   fn is_between(self, first: u8, last: u8) -> Bool { self -% first <= last -% first }
@@ -113,6 +122,7 @@ u8 is Integer {
 
 i8 is Integer {
   values = Range { first: i8.min_value(), last: i8.max_value() }
+  bytes = 1
   fn as_point(self) -> Point { self }
   fn from_point(point: Point) -> i8 { i8(point) }
   fn is_between(self, first: i8, last: i8) -> Bool {
@@ -122,6 +132,7 @@ i8 is Integer {
 
 u16 is Integer {
   values = Range { first: u16.min_value(), last: u16.max_value() }
+  bytes = 2
   fn as_point(self) -> Point { self }
   fn from_point(point: Point) -> u16 { u16(point) }
   fn is_between(self, first: u16, last: u16) -> Bool { self -% first <= last -% first }
@@ -129,6 +140,7 @@ u16 is Integer {
 
 i16 is Integer {
   values = Range { first: i16.min_value(), last: i16.max_value() }
+  bytes = 2
   fn as_point(self) -> Point { self }
   fn from_point(point: Point) -> i16 { i16(point) }
   fn is_between(self, first: i16, last: i16) -> Bool {
@@ -138,6 +150,7 @@ i16 is Integer {
 
 u32 is Integer {
   values = Range { first: u32.min_value(), last: u32.max_value() }
+  bytes = 4
   fn as_point(self) -> Point { self }
   fn from_point(point: Point) -> u32 { u32(point) }
   fn is_between(self, first: u32, last: u32) -> Bool { self -% first <= last -% first }
@@ -145,6 +158,7 @@ u32 is Integer {
 
 i32 is Integer {
   values = Range { first: i32.min_value(), last: i32.max_value() }
+  bytes = 4
   fn as_point(self) -> Point { self }
   fn from_point(point: Point) -> i32 { i32(point) }
   fn is_between(self, first: i32, last: i32) -> Bool {
@@ -154,6 +168,7 @@ i32 is Integer {
 
 u64 is Integer {
   values = Range { first: u64.min_value(), last: u64.max_value() }
+  bytes = 8
   fn as_point(self) -> Point { self }
   fn from_point(point: Point) -> u64 { u64(point) }
   fn is_between(self, first: u64, last: u64) -> Bool { self -% first <= last -% first }
@@ -161,6 +176,7 @@ u64 is Integer {
 
 Int is Integer {
   values = Range { first: Int.min_value(), last: Int.max_value() }
+  bytes = 8
   fn as_point(self) -> Point { self }
   fn from_point(point: Point) -> Int { Int(point) }
   fn is_between(self, first: Int, last: Int) -> Bool {

@@ -5,71 +5,139 @@ import masks
 import ./numbers { Integer, Raw }
 import ./solver/ranges { Range }
 
-// Each range takes its own pass over the readings, so they're handled in tiles that stay in the
-// fastest cache.
-const tile_words = 32
-const tile_size = 64 * tile_words
-
-// Past about this many ranges, a binary search for each reading beats a pass for each range.
-const max_ranges_to_scan = 128
+// Past about this many bands, a binary search for each reading beats a comparison with each band.
+const max_bands_to_scan = 128
 
 // A range at the width of the codes that it's compared with.
-type Bounds<Code: Integer> { first: Code, last: Code }
+type Band<Code: Integer> { first: Code, last: Code }
+
+inline fn Band.has(self, code: Code) -> Bool { code.is_between(@first, @last) }
+
+// The bands that readings are compared with. They're the ranges, or else the gaps between them if
+// the ranges reach both ends of the codes. So the integers outside two limits take one band, and
+// the floats take two.
+type Bands<R: Raw> { ranges: [Range], are_gaps: Bool }
+
+inline fn Bands.of(ranges: [Range]) -> Bands<R> {
+  highest = min(R.highest_code, R.Code.values.last)
+  var end = ranges.size
+  while end > 0 and ranges[end - 1].first > highest { end -= 1 }
+  Bands {
+    ranges: ranges[..end],
+    are_gaps: end > 1
+      and ranges[0].first == R.Code.values.first
+      and ranges[end - 1].last >= highest,
+  }
+}
+
+inline fn Bands.size(self) -> Size { @ranges.size - Int(@are_gaps) }
+
+inline fn Bands.at(self, at: Size) -> Band<R.Code> {
+  range = @ranges[at]
+  (first, last) = if @are_gaps {
+    (range.last + 1, @ranges[at + 1].first - 1)
+  } else {
+    (range.first, range.last)
+  }
+
+  Band { first: R.Code.from_point(first), last: R.Code.from_point(last) }
+}
 
 // Bit k of word w is set if reading 64 * w + k is inside the ranges.
-pub simd fn mask_words<R: Raw>(ranges: [Range], raws: [R]) -> List<u64> {
-  var words = List<u64>()
-  words.reserve(raws.size.ceil_div(64))
-  each_tile(ranges, raws, marks => words.extend(marks))
+pub fn mask_words<R: Raw>(ranges: [Range], raws: [R]) -> List<u64> {
+  var words = List.filled(raws.size.ceil_div(64), u64(0))
+  mark(ranges, raws, edit words)
   words
+}
+
+simd fn mark<R: Raw>(ranges: [Range], raws: [R], edit words: [u64]) {
+  require words.size == raws.size.ceil_div(64)
+
+  each_word(ranges, raws, (at, word) => { words[at] = word })
 }
 
 // How many readings are inside the ranges.
 pub simd fn count<R: Raw>(ranges: [Range], raws: [R]) -> Size {
   var total = 0
-  each_tile(ranges, raws, marks => { total += marks.sum(word => word.count_ones()) })
+  each_word(ranges, raws, (_, word) => { total += word.count_ones() })
   total
 }
 
-// Passes on the mask's words in order, a tile at a time.
-inline fn each_tile<R: Raw>(ranges: [Range], raws: [R], visit: fn([u64])) {
-  bounds = ranges.map(range => Bounds {
-    first: R.Code.from_point(range.first),
-    last: R.Code.from_point(range.last),
-  })
-
-  for tile in raws.chunks(tile_size) {
-    var marks = [u64(0); tile_words], scanned = 0
-    if bounds.size <= max_ranges_to_scan {
-      for range in bounds { mark_whole_words(range.first, range.last, tile, edit marks) }
-      scanned = tile.size.round_down(64)
+// Passes on each word of the mask, and its position. One or two bands stay in registers.
+inline fn each_word<R: Raw>(ranges: [Range], raws: [R], visit: fn(Size, u64)) {
+  bands = Bands<R>.of(ranges)
+  flip = if bands.are_gaps { u64.max_value() } else { 0 }
+  if bands.size() == 1 {
+    band = bands.at(0)
+    scan(raws, flip, code => band.has(code), visit)
+  } else if bands.size() == 2 {
+    (low, high) = (bands.at(0), bands.at(1))
+    scan(raws, ~flip, code => (not low.has(code)) & (not high.has(code)), visit)
+  } else {
+    all = List.filled_by(bands.size(), at => bands.at(at))
+    if raws.size < 64 or all.size > max_bands_to_scan {
+      one_by_one(raws, flip, code => search(all, code), visit)
+    } else {
+      in_groups(raws, group => mask_of_many(group, all) ^ flip, visit)
     }
-
-    for at in scanned..tile.size {
-      marks[at / 64] |= u64(search(bounds, tile[at].code())) << (at % 64)
-    }
-
-    visit(marks[..tile.size.ceil_div(64)])
   }
 }
 
-inline fn mark_whole_words<R: Raw>(
-  first: R.Code,
-  last: R.Code,
-  tile: [R],
-  edit marks: [u64; tile_words],
-) {
-  require tile.size <= tile_size
-
-  // Two masks of 32 bits compile to faster code than one of 64.
-  for word in 0..tile.size / 64 {
-    low = masks.bitmask_x32(k => tile[64 * word + k].code().is_between(first, last))
-    high = masks.bitmask_x32(k => tile[64 * word + 32 + k].code().is_between(first, last))
-    marks[word] |= (u64(high) << 32) | low
+inline fn scan<R: Raw>(raws: [R], flip: u64, test: fn(R.Code) -> Bool, visit: fn(Size, u64)) {
+  if raws.size < 64 {
+    one_by_one(raws, flip, test, visit)
+  } else {
+    in_groups(raws, group => mask(group, test) ^ flip, visit)
   }
 }
 
-fn search<Code: Integer>(bounds: [Bounds<Code>], code: Code) -> Bool {
-  at = bounds.partition_point(range => range.last < code)
-  at < bounds.size and bounds[at].first <= code
+inline fn one_by_one<R: Raw>(raws: [R], flip: u64, test: fn(R.Code) -> Bool, visit: fn(Size, u64)) {
+  for at in 0..raws.size.ceil_div(64) {
+    var word: u64 = 0
+    for bit, raw in raws.chunk_up_to(at, 64) { word |= (u64(test(raw.code())) ^ (flip & 1)) << bit }
+    visit(at, word)
+  }
+}
+
+inline fn in_groups<R: Raw>(raws: [R], word_of: fn([R]) -> u64, visit: fn(Size, u64)) {
+  require raws.size >= 64
+
+  whole = raws.size / 64
+  for at in 0..whole { visit(at, word_of(raws.chunk(at, 64))) }
+
+  // The last few readings make a group with some that have been seen, whose bits are dropped.
+  rest = raws.size % 64
+  if rest > 0 { visit(whole, word_of(raws[raws.size - 64..]) >> (64 - rest)) }
+}
+
+// Masks of 128 bytes of readings compile to the fastest code, and wider ones take up to twice as
+// long.
+inline fn mask<R: Raw>(group: [R], test: fn(R.Code) -> Bool) -> u64 {
+  require group.size == 64
+
+  if R.Code.bytes <= 2 { return masks.bitmask_x64(k => test(group[k].code())) }
+  if R.Code.bytes == 4 {
+    low = masks.bitmask_x32(k => test(group[k].code()))
+    high = masks.bitmask_x32(k => test(group[32 + k].code()))
+    return (u64(high) << 32) | low
+  }
+
+  first = masks.bitmask_x16(k => test(group[k].code()))
+  second = masks.bitmask_x16(k => test(group[16 + k].code()))
+  third = masks.bitmask_x16(k => test(group[32 + k].code()))
+  fourth = masks.bitmask_x16(k => test(group[48 + k].code()))
+  (u64(fourth) << 48) | (u64(third) << 32) | (u64(second) << 16) | first
+}
+
+inline fn mask_of_many<R: Raw>(group: [R], bands: [Band<R.Code>]) -> u64 {
+  require group.size == 64
+
+  var word: u64 = 0
+  for band in bands { word |= mask(group, code => band.has(code)) }
+  word
+}
+
+fn search<Code: Integer>(bands: [Band<Code>], code: Code) -> Bool {
+  at = bands.partition_point(band => band.last < code)
+  at < bands.size and bands[at].first <= code
 }

@@ -6,11 +6,21 @@ import ./passing as answers { Passing }
 // Screens readings that crowd around the ends of random ranges, and compares with a plain search.
 fn expect_plain_screening<R: Raw>(edit rng: Rng, pairs: Size, size: Size, decode: fn(i128) -> R) {
   all = R.Code.values
-  ends =
+  var ends =
     List.filled_by(2 * pairs, _ => all.first + rng.next() % (all.last - all.first + 1)).sorted()
+
+  // Ranges that reach both ends of the codes are screened by their gaps, and near misses mustn't
+  // be.
+  highest = min(R.highest_code, all.last)
+  if pairs > 0 and rng.chance(0.6) {
+    ends[0] = all.first + rng.below(2)
+    ends[2 * pairs - 1] = [highest - 1, highest, all.last][rng.below(3)]
+    ends.sort()
+  }
+
   ranges = List.filled_by(pairs, at => Range { first: ends[2 * at], last: ends[2 * at + 1] })
 
-  centers = ends + [all.first, all.last]
+  centers = ends + [all.first, highest, all.last]
   codes = List.filled_by(size, _ => {
     (centers[rng.below(centers.size)] + rng.between(-1, 1)).clamp(all.first, all.last)
   })
@@ -29,7 +39,7 @@ fn expect_plain_screening<R: Raw>(edit rng: Rng, pairs: Size, size: Size, decode
 
 test "screening agrees with a plain search, for every raw type" (seed: u64) {
   var rng = random.new(seed)
-  pairs = [0, 1, 2, 5, 200][rng.below(5)]
+  pairs = [0, 1, 2, 3, 5, 200][rng.below(6)]
   size = [0, 1, 63, 64, 65, 128, 200][rng.below(7)]
   expect_plain_screening(edit rng, pairs, size, code => u8(code))
   expect_plain_screening(edit rng, pairs, size, code => i8(code))
@@ -45,9 +55,16 @@ test "screening agrees with a plain search, for every raw type" (seed: u64) {
   expect_plain_screening(edit rng, pairs, size, code => BF16.from_bits(u16(code)))
 }
 
-test "screening carries on across tiles, by scanning and by searching" {
+test "screening carries on through a long array, by scanning and by searching" {
   var rng = random.new(1)
-  size = each(tile_size - 1, tile_size, tile_size + 1, 2 * tile_size + 100)
-  pairs = each(2, max_ranges_to_scan, max_ranges_to_scan + 1)
+  size = each(2047, 2048, 2049, 4196)
+  pairs = each(2, max_bands_to_scan, max_bands_to_scan + 1)
   expect_plain_screening(edit rng, pairs, size, code => i32(code))
+}
+
+fn is_within_highest_code<R: Raw>(raw: R) -> Bool { raw.code().as_point() <= R.highest_code }
+
+test "no NaN has a code above minus infinity's" (payload: u64) {
+  expect is_within_highest_code(F64.from_bits(payload | 0xfff0_0000_0000_0000))
+  expect is_within_highest_code(F32.from_bits(u32.wrap(payload) | 0xff80_0000))
 }
