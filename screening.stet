@@ -2,11 +2,21 @@
 // canonical, and to hold only codes of the readings' type.
 
 import masks
+import parallel
 import ./numbers { Integer, Raw }
 import ./solver/ranges { Range }
 
 // Past about this many bands, a binary search for each reading beats a comparison with each band.
 const max_bands_to_scan = 128
+
+// One core can't read memory as fast as it can screen it, so an array of this size is shared among
+// the cores. A smaller one is done before they could start.
+const min_shared_bytes = 64 * 1024
+
+// Handing out a part takes time too, so a shared array has few of them until it's large.
+const part_bytes = 256 * 1024
+const min_parts = 4
+const max_parts = 256
 
 // A range at the width of the codes that it's compared with.
 type Band<Code: Integer> { first: Code, last: Code }
@@ -46,18 +56,45 @@ inline fn Bands.at(self, at: Size) -> Band<R.Code> {
 // Bit k of word w is set if reading 64 * w + k is inside the ranges.
 pub fn mask_words<R: Raw>(ranges: [Range], raws: [R]) -> List<u64> {
   var words = List.filled(raws.size.ceil_div(64), u64(0))
-  mark(ranges, raws, edit words)
+  if part_size<R>(raws.size) is some(size) {
+    words.parallel_chunks(size / 64, (start, edit part) => {
+      mark_part(ranges, raws[64 * start..].first_items(size), edit part)
+    })
+  } else {
+    mark_part(ranges, raws, edit words)
+  }
+
   words
 }
 
-simd fn mark<R: Raw>(ranges: [Range], raws: [R], edit words: [u64]) {
+// How many readings are inside the ranges.
+pub fn count<R: Raw>(ranges: [Range], raws: [R]) -> Size {
+  size = part_size<R>(raws.size) else return count_part(ranges, raws)
+  parallel.fold(
+    raws.size.ceil_div(size),
+    max_parts,
+    0,
+    (edit total, part) => { total += count_part(ranges, raws.chunk_up_to(part, size)) },
+    (edit total, take more) => { total += more },
+  )
+}
+
+// How many readings a core takes at a time, which is a multiple of 64, or none if there are too few
+// to share. Screening and counting split an array alike, so that a core finds its part in its
+// cache.
+inline fn part_size<R: Raw>(readings: Size) -> Size? {
+  if readings < min_shared_bytes / R.Code.bytes { return none }
+  parts = (readings / (part_bytes / R.Code.bytes)).clamp(min_parts, max_parts)
+  64 * readings.ceil_div(64 * parts)
+}
+
+simd fn mark_part<R: Raw>(ranges: [Range], raws: [R], edit words: [u64]) {
   require words.size == raws.size.ceil_div(64)
 
   each_word(ranges, raws, (at, word) => { words[at] = word })
 }
 
-// How many readings are inside the ranges.
-pub simd fn count<R: Raw>(ranges: [Range], raws: [R]) -> Size {
+simd fn count_part<R: Raw>(ranges: [Range], raws: [R]) -> Size {
   var total = 0
   each_word(ranges, raws, (_, word) => { total += word.count_ones() })
   total

@@ -62,6 +62,12 @@ test "screening carries on through a long array, by scanning and by searching" {
   expect_plain_screening(edit rng, pairs, size, code => i32(code))
 }
 
+test "an array that's shared among the cores has the same answer" {
+  var rng = random.new(1)
+  size = min_shared_bytes / 8 + each(-1, 0, 1, 300)
+  expect_plain_screening(edit rng, each(1, 2, 5), size, code => u64(code))
+}
+
 fn is_within_highest_code<R: Raw>(raw: R) -> Bool { raw.code().as_point() <= R.highest_code }
 
 test "no NaN has a code above minus infinity's" (payload: u64) {

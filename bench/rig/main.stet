@@ -36,6 +36,7 @@ data Totals {
   solving: Duration = 0s,
   blocks: Duration = 0s,
   recordings: Duration = 0s,
+  fresh_blocks: Duration = 0s,
 }
 
 fn Sensor.any(edit rng: Rng, is_signed: Bool) -> Sensor {
@@ -109,6 +110,22 @@ fn Bank.run_channels(self, edit totals: Totals) {
   totals.blocks += Clock.monotonic() - solved
 }
 
+// Copies each block into one buffer first, as a driver would, so that it's in this core's cache.
+// The copying isn't timed.
+fn Bank.run_fresh_blocks(self, edit totals: Totals) {
+  var buffer = List<R>()
+  for channel in @channels {
+    alarms = channel.sensor.outside_limits<R>()
+    for block in channel.blocks {
+      buffer.clear()
+      buffer.extend(block)
+      start = Clock.monotonic()
+      totals.add(alarms, buffer)
+      totals.fresh_blocks += Clock.monotonic() - start
+    }
+  }
+}
+
 fn Bank.run_recording(self, edit totals: Totals) {
   start = Clock.monotonic()
   @recording.screen(@recording.sensor.outside_limits<R>(), edit totals)
@@ -116,10 +133,12 @@ fn Bank.run_recording(self, edit totals: Totals) {
 }
 
 fn Channel.screen(self, alarms: Passing<R>, edit totals: Totals) {
-  for block in @blocks {
-    totals.last_positions += alarms.screen(block).last() else 0
-    totals.counted += alarms.count(block)
-  }
+  for block in @blocks { totals.add(alarms, block) }
+}
+
+fn Totals.add<R: Raw>(edit self, alarms: Passing<R>, block: [R]) {
+  @last_positions += alarms.screen(block).last() else 0
+  @counted += alarms.count(block)
 }
 
 fn main() {
@@ -145,9 +164,18 @@ fn main() {
     f64s.run_recording(edit totals)
   }
 
+  for _ in 0..rounds {
+    u16s.run_fresh_blocks(edit totals)
+    i16s.run_fresh_blocks(edit totals)
+    i32s.run_fresh_blocks(edit totals)
+    f32s.run_fresh_blocks(edit totals)
+    f64s.run_fresh_blocks(edit totals)
+  }
+
   Console.print("{totals.counted} alarms, whose last positions add up to {totals.last_positions}")
   Log.line("A round takes {(totals.solving + totals.blocks + totals.recordings) / rounds}:")
   Log.line("  solving     {totals.solving / rounds}")
   Log.line("  blocks      {totals.blocks / rounds}")
   Log.line("  recordings  {totals.recordings / rounds}")
+  Log.line("The blocks take {totals.fresh_blocks / rounds} if they're in the cache.")
 }
