@@ -18,6 +18,10 @@ const part_bytes = 256 * 1024
 const min_parts = 4
 const max_parts = 256
 
+// Memory supplies a core faster if it reads from several places at once, and asks ahead in each.
+const streams = 4
+const prefetch_bytes = 1024
+
 // A range at the width of the codes that it's compared with.
 type Band<Code: Integer> { first: Code, last: Code }
 
@@ -140,7 +144,19 @@ inline fn in_groups<R: Raw>(raws: [R], word_of: fn([R]) -> u64, visit: fn(Size, 
   require raws.size >= 64
 
   whole = raws.size / 64
-  for at in 0..whole { visit(at, word_of(raws.chunk(at, 64))) }
+  stride = whole / streams
+  for step in 0..stride {
+    for stream in 0..streams {
+      at = stream * stride + step
+      for line in 0..R.Code.bytes {
+        raws.prefetch(64 * at + (prefetch_bytes + 64 * line) / R.Code.bytes)
+      }
+
+      visit(at, word_of(raws.chunk(at, 64)))
+    }
+  }
+
+  for at in streams * stride..whole { visit(at, word_of(raws.chunk(at, 64))) }
 
   // The last few readings make a group with some that have been seen, whose bits are dropped.
   rest = raws.size % 64
