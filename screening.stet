@@ -11,7 +11,7 @@ const max_bands_to_scan = 128
 
 // One core can't read memory as fast as it can screen it, so an array of this size is shared among
 // the cores. A smaller one is done before they could start.
-const min_shared_bytes = 64 * 1024
+const min_shared_bytes = 128 * 1024
 
 // Handing out a part takes time too, so a shared array has few of them until it's large.
 const part_bytes = 256 * 1024

@@ -29,7 +29,7 @@ fn check_type<R: Raw>(longest: Size, decode: fn(u64) -> R) {
   folded = chain.abs().subtract(10.0).abs().passing(:greater(2.0))
   for passing in [outside, outside.complement(), folded, chain.passing(:is_nan)] {
     for size in 0..700 { check(passing, raws[size..2 * size]) }
-    for size in [8191, 8192, 16_385, 32_769, 65_535, 65_537, 300_001] {
+    for size in [8191, 8192, 16_385, 32_769, 65_537, 131_071, 131_072, 300_001] {
       check(passing, raws[..size])
     }
   }
