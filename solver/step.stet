@@ -1,9 +1,11 @@
 // Inverts one rounded step: given the results that pass, it finds the inputs that give them.
 //
-// Each sign of the input is solved by itself. Between zero and infinity, an operation's exact
-// result only rises, only falls or stays flat as the magnitude grows. So a range of results comes
-// from one range of magnitudes, whose ends are where the exact result crosses two rounding
-// boundaries.
+// Between zero and infinity, an operation's exact result only rises, only falls or stays flat as
+// the input's magnitude grows. So for each sign of the input, a range of results comes from one
+// range of magnitudes, whose ends are where the exact result crosses two rounding boundaries.
+//
+// Most steps are straight lines, which rise or fall all the way from one infinity to the other.
+// Those are solved for both signs at once.
 
 import ./dyadic { Dyadic }
 import ./float_set { FloatSet }
@@ -30,8 +32,66 @@ table Sign | factor: F64 {
 
 type Slope = rising | falling | flat
 
-// The inputs whose rounded results are in the set.
-pub fn Step.preimage(self, results: FloatSet) -> FloatSet {
+// Replaces a set of rounded results with the inputs that give them.
+pub fn Step.invert(self, edit set: FloatSet) {
+  slope = @operation.slope(:positive)
+  if slope is not :flat and @operation is :mul_add(_, _) | :divide(_) {
+    @invert_line(is_rising: slope is :rising, edit set)
+  } else {
+    set = @preimage_by_signs(set)
+  }
+}
+
+// Each range comes from at most one, so this works in place. Only a NaN gives a NaN.
+fn Step.invert_line(self, is_rising: Bool, edit set: FloatSet) {
+  edit ranks = set.ranks
+  if not is_rising { ranks.reverse() }
+
+  var kept = 0
+  for at in 0..ranks.size {
+    low = @line_crossing(is_rising, set.format, Int(ranks[at].first))
+    high = @line_crossing(is_rising, set.format, Int(ranks[at].last) + 1)
+    (first, end) = if is_rising { (low, high) } else { (high, low) }
+    if first == end { continue }
+
+    // If no input lands in the gap before this range, it joins the one before.
+    if kept > 0 and ranks[kept - 1].last + 1 == first {
+      ranks[kept - 1].last = end - 1
+    } else {
+      ranks[kept] = Range { first, last: end - 1 }
+      kept += 1
+    }
+  }
+
+  ranks.truncate(kept)
+  set.format = @input
+}
+
+// The first rank whose rounded result has risen to the given rank, or has fallen below it. That's
+// one past infinity if no input gets there.
+inline fn Step.line_crossing(self, is_rising: Bool, output: Format, rank: Int) -> Int {
+  if rank == output.lowest_rank() or rank > output.infinity() {
+    return if is_rising == (rank < 0) { @input.lowest_rank() } else { @input.infinity() + 1 }
+  }
+
+  boundary = output.boundary_below(rank)
+  root = @operation.solve(:positive, boundary.value) else panic("a line meets every target")
+  or_equal = boundary.tie_rounds_up == is_rising
+  if root.is_positive() { return Int(@input.floor(root).first_past(or_equal)) }
+  if root.significand < 0 {
+    return -Int(@input.floor(root.negated()).first_past(not or_equal))
+  }
+
+  // An offset is never a midpoint, so this is the boundary between the results -0 and +0. The two
+  // zero inputs may land on either side of it.
+  for zero_rank, zero in [-0.0, 0.0] {
+    if (@operation.unrounded(zero).bits() == 0) == is_rising { return zero_rank - 1 }
+  }
+
+  1
+}
+
+fn Step.preimage_by_signs(self, results: FloatSet) -> FloatSet {
   var ranks = @magnitudes(:positive, results)
   for range in @magnitudes(:negative, results) {
     ranks.push(Range { first: mirrored(Int(range.last)), last: mirrored(Int(range.first)) })

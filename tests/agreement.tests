@@ -3,7 +3,7 @@
 import half { BF16, F16 }
 import preimage { Range }
 import random { Rng }
-import ./plain { Comparison, Operator, Precision, Program, Value }
+import ./plain { Comparison, Operator, Precision, Program, Step, Value }
 import ./programs { any_program, extremes, one_of, solved }
 
 table RawType | bits: Int | is_signed: Bool {
@@ -127,6 +127,19 @@ test "every step agrees with every extreme constant and limit" {
         expect_agreement_around(raw, program, [])
         expect_agreement_around(raw, Program { ..program, comparison: :less }, [])
       }
+    }
+  }
+}
+
+test "every step gives a zero of the right sign" {
+  operator = each(Operator.all)
+  constants = [0.0, -0.0, 1.0, -1.0, 1e-300, -1e-300, 1e300, -1e300]
+  for a in constants {
+    for b in constants {
+      // Only a division can tell the zeros apart.
+      steps: List<Step> = [:compute(operator, a, b), :compute(:divide_into, 1.0, 0.0)]
+      program = Program { start: :f64, steps, comparison: :less, limit: 0.0 }
+      expect_agreement_around(:f64, program, [])
     }
   }
 }
