@@ -42,6 +42,7 @@ pub type Chain<R: Raw, F: IeeeFloat> { steps: List<Step> }
 // Starts a chain by converting the reading to F, which rounds it if F can't hold it.
 pub fn Chain.new() -> Chain<R, F> {
   input = R.float_format else return Chain { steps: [] }
+  if input == F.format { return Chain { steps: [] } }
   Chain { steps: [Step { input, operation: conversion }] }
 }
 

@@ -35,7 +35,7 @@ pub fn Dyadic.times(self, other: Dyadic) -> Dyadic {
 // Adds two short numbers. The sum is exact, or else is rounded to odd at 114 bits or more. That's
 // more than a product of two floats has, so the sum can still be divided by one float and compared
 // with another.
-pub fn Dyadic.plus(self, other: Dyadic) -> Dyadic {
+pub inline fn Dyadic.plus(self, other: Dyadic) -> Dyadic {
   if @significand == 0 { return other }
   if other.significand == 0 { return self }
 
@@ -48,13 +48,28 @@ pub fn Dyadic.plus(self, other: Dyadic) -> Dyadic {
 
 // Divides a short number, or a sum of two, by a short number. The quotient is exact, or else is
 // rounded to odd at 62 bits or more.
-pub fn Dyadic.over(self, divisor: Dyadic) -> Dyadic {
+pub inline fn Dyadic.over(self, divisor: Dyadic) -> Dyadic {
   require divisor.significand != 0
 
-  (top, bottom) = (@widened(long_bits), divisor.widened(short_bits))
-  count = top.significand.floor_div(bottom.significand)
-  is_exact = count * bottom.significand == top.significand
-  rounded_to_odd(Floor { count, is_exact }, top.exponent - bottom.exponent)
+  is_flipped = divisor.significand < 0
+  size = u64(divisor.significand.abs())
+
+  // Every offset and conversion divides by 1.
+  if size.is_power_of_two() {
+    exponent = @exponent - divisor.exponent - size.trailing_zeros()
+    return Dyadic { significand: if is_flipped { -@significand } else { @significand }, exponent }
+  }
+
+  // The quotient fits in 64 bits, so one instruction finds it.
+  top = Dyadic { ..self, significand: @significand.abs() }.widened(long_bits)
+  shift = short_bits - size.bit_width()
+  (quotient, remainder) =
+    u64(top.significand >> 64).div_wide(u64.wrap(top.significand), size << shift)
+  odd: i128 = quotient | u64(remainder != 0)
+  Dyadic {
+    significand: if (@significand < 0) == is_flipped { odd } else { -odd },
+    exponent: top.exponent - divisor.exponent + shift,
+  }
 }
 
 // How many whole steps of some grid a number is from zero, rounded down, and whether it's exactly

@@ -41,7 +41,7 @@ pub fn exact(value: F64) -> Dyadic {
 }
 
 // The magnitude of the largest finite float that's no more than the number.
-pub fn Format.floor(self, number: Dyadic) -> Floor {
+pub inline fn Format.floor(self, number: Dyadic) -> Floor {
   require number.significand >= 0
 
   if not number.is_positive() { return Floor { count: 0, is_exact: true } }

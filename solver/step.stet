@@ -167,7 +167,7 @@ fn slope_of(factor: F64) -> Slope {
 
 // For an operation that isn't flat, the size of the input whose exact result is the target. It's
 // zero or less if every input of this sign is past the target, and none if no input gets there.
-fn Operation.solve(self, sign: Sign, target: Dyadic) -> Dyadic? {
+inline fn Operation.solve(self, sign: Sign, target: Dyadic) -> Dyadic? {
   match self {
     :mul_add(factor, offset) => target.plus(exact(-offset)).over(exact(sign.factor * factor))
     :divide(divisor) => target.times(exact(sign.factor * divisor))
