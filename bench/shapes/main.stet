@@ -9,15 +9,16 @@ import extra/timing
 fn stripes<R: Raw>(count: Size) -> Passing<R> {
   chain = Chain<R, F64>.new()
   width = 15_000.0 / F64(count)
-  var passing = chain.passing(:less(-F64.infinity()))
-  for at in 0..count {
+  var bands = List.filled_by(count, at => {
     start = F64(2 * at + 1) * width
-    passing = passing.union(
-      chain.passing(:greater(start)).intersection(chain.passing(:less(start + width)))
-    )
+    chain.passing(:greater(start)).intersection(chain.passing(:less(start + width)))
+  })
+
+  while bands.size > 1 {
+    bands = bands.chunks(2).map(pair => pair[0].union(pair[pair.size - 1]))
   }
 
-  passing
+  bands[0]
 }
 
 fn time_type<R: Raw>(name: Str, convert: fn(Int) -> R) {
