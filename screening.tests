@@ -58,7 +58,7 @@ test "screening agrees with a plain search, for every raw type" (seed: u64) {
 test "screening carries on through a long array, by scanning and by searching" {
   var rng = random.new(1)
   size = each(2047, 2048, 2049, 4196)
-  pairs = each(2, max_bands_to_scan, max_bands_to_scan + 1)
+  pairs = each(2, max_bands_to_scan, max_bands_to_scan + 1, max_bands_to_scan + 2)
   expect_plain_screening(edit rng, pairs, size, code => i32(code))
 }
 
