@@ -56,16 +56,20 @@ The chain has to match what the original code really does. In C, comparing a `fl
 If R is a float, the ranges are of its bit patterns, as `bits()` gives them. The F32s below 1.0 are then two ranges: `0..=0x3f7f_ffff`, and the negative ones, `0x8000_0000..=0xff80_0000`.
 
 ## Speed
-Solving a chain like the one above takes about 0.5 microseconds. These are nanoseconds for each reading, on one core with AVX-512, from bench/main.stet. The times in brackets are for running that chain's float code on vectors.
+Solving a chain like the one above takes about 0.4 microseconds. These are nanoseconds for each reading, on a shared machine with four cores and AVX-512, from bench/main.stet. The times in brackets are for running that chain's float code on vectors, on one core.
 
 | Raw type | 65,536 readings | 67 million readings |
 |-|-|-|
-| u16 | 0.02 (0.14) | 0.06 (0.14) |
-| i32 | 0.04 (0.12) | 0.14 (0.17) |
-| F32 | 0.06 (0.12) | 0.14 (0.15) |
-| F64 | 0.09 (0.08) | 0.27 (0.25) |
+| u16 | 0.04 (0.26) | 0.04 (0.53) |
+| i32 | 0.06 (0.23) | 0.08 (0.41) |
+| F32 | 0.08 (0.25) | 0.09 (0.43) |
+| F64 | 0.17 (0.20) | 0.16 (0.82) |
 
-A large array goes as fast as memory can supply it. A longer chain costs no more to screen, but more ranges do. Most answers have a few, though each `abs` can double them.
+A large array goes as fast as memory can supply it. A longer chain costs no more to screen, but more ranges do. Most answers have a few, though each `abs` can double them. `screen` and `count` each read the whole array, so if you need both of a large one, count the `BitSet` that `screen` returns.
+
+An array of 128 KB or more is shared among the cores, and `STET_CORES=1` keeps it on one. A call that has to wake the other cores pays about 5 microseconds for it. Any program that screens or counts also gets Stet's runtime for threads, which adds about 1 MB to its file and 0.6 MB to its memory.
+
+bench/rig/main.stet times a whole rig of 2,000 channels and five long recordings, whose 2 GB of readings are screened and counted in about 0.14 seconds. bench/shapes/main.stet times tiny arrays, and answers with many ranges.
 
 ## What's proved, and what's tested
 These are proved, for all twelve raw types:
@@ -75,8 +79,10 @@ These are proved, for all twelve raw types:
 
 These are only tested:
 - **The ranges hold exactly the readings that the chain passes,** and so are empty if it passes none. Generated chains are run forward on real floats, on every reading of 8 or 16 bits, and for wider types around the ends of each range and at random. Each step is also tried with zeros, infinities, NaN, and the largest and smallest floats as its constants and limit. Three chains are checked on all 2^32 readings.
-- `screen` and `count` agree with `has`.
+- `screen` and `count` agree with `has`. That's also tried in a built program, with real vectors and several cores, for every raw type and on up to 50 million readings.
 - No chain makes the package panic. Its integer arithmetic is checked for overflow at run time, wherever that isn't proved.
 
 ## How it works
 The comparison becomes a set of floats (solver/float_set.stet). For each step, from the last to the first, solver/format.stet finds the real numbers at which rounding enters and leaves each range of the set, and solver/step.stet solves for the inputs that reach them. solver/dyadic.stet does that arithmetic in 128-bit integers.
+
+screening.stet compares 64 readings at a time with the ranges, or with the gaps between them if there are fewer of those.
