@@ -4,7 +4,7 @@ import half { BF16, F16 }
 import preimage { Range }
 import random { Rng }
 import ./plain { Comparison, Operator, Precision, Program, Step, Value }
-import ./programs { any_program, extremes, one_of, solved }
+import ./programs { any_long_program, any_program, are_apart, extremes, one_of, solved }
 
 table RawType | bits: Int | is_signed: Bool {
   uint8       | 8         | false
@@ -107,6 +107,38 @@ test "generated chains agree at the ends of their ranges, and elsewhere" (seed: 
     codes = List.filled_by(9, _ => raw.any_code(edit rng))
     expect_agreement_around(raw, raw.any_program(edit rng, witness: codes[0]), codes)
   }
+}
+
+test "generated chains of up to 100 steps agree" (seed: u64) {
+  var rng = random.new(seed)
+  for raw in RawType.all {
+    precision = one_of(edit rng, Precision.all)
+    codes = List.filled_by(9, _ => raw.any_code(edit rng))
+    values = codes.map(code => Value { precision, number: raw.reading(code, precision) })
+    other = values.find_where(value => are_apart(values[0], value)) else continue
+    program = any_long_program(edit rng, rng.between(6, 100), (values[0], values[other]))
+    expect_agreement_around(raw, program, codes)
+  }
+}
+
+// Generated chains seldom give a step more than a few ranges to keep in order, to join or to drop.
+test "generated steps agree when they're followed by folds that make many ranges" (seed: u64) {
+  var rng = random.new(seed)
+  raw = one_of(edit rng, RawType.all)
+  witness = raw.any_code(edit rng)
+  head = raw.any_program(edit rng, witness)
+  var value = Value { precision: head.start, number: raw.reading(witness, head.start) }
+  for step in head.steps { value = value.after(step) }
+
+  // This makes 64 stripes around the witness's value, which may be finer than the floats there.
+  var width = value.number.abs().ldexp(-one_of(edit rng, [-2, 1, 4, 17, 46]))
+  var steps = head.steps + [:convert(:f64), :compute(:subtract, value.number, 0.0)]
+  for _ in 0..7 {
+    steps.extend([:compute(:abs, 0.0, 0.0), :compute(:subtract, width, 0.0)])
+    width /= 2.0
+  }
+
+  expect_agreement_around(raw, Program { ..head, steps, limit: 0.0 }, [witness])
 }
 
 test "every step agrees with every extreme constant and limit" {

@@ -10,20 +10,42 @@ import ./plain { Comparison, Operator, Precision, Program, Step, Value }
 pub fn any_program(edit rng: Rng, witness: Value) -> Program {
   var steps = List<Step>(), value = witness
   for _ in 0..rng.below(6) {
-    step: Step = if rng.chance(0.25) {
-      :convert(one_of(edit rng, Precision.all))
-    } else {
-      first = any_constant(edit rng, value)
-      second = any_constant(edit rng, Value { ..value, number: value.number * first })
-      :compute(one_of(edit rng, Operator.all), first, second)
-    }
-
+    step = any_step(edit rng, value)
     steps.push(step)
     value = value.after(step)
   }
 
   limit = if rng.chance(0.7) { value.number } else { any_constant(edit rng, value) }
   Program { start: witness.precision, steps, comparison: one_of(edit rng, Comparison.all), limit }
+}
+
+// Sooner or later some step gives all readings the same value, which hides every other step. So
+// this only takes steps that keep two readings apart, and its limit is the value of one of them.
+pub fn any_long_program(edit rng: Rng, size: Size, witnesses: (Value, Value)) -> Program {
+  require are_apart(witnesses.0, witnesses.1)
+
+  var steps = List<Step>(), a = witnesses.0, b = witnesses.1
+  while steps.size < size {
+    step = any_step(edit rng, a)
+    if are_apart(a.after(step), b.after(step)) {
+      steps.push(step)
+      (a, b) = (a.after(step), b.after(step))
+    }
+  }
+
+  comparison = one_of(edit rng, Comparison.all)
+  Program { start: witnesses.0.precision, steps, comparison, limit: a.number }
+}
+
+pub fn are_apart(a: Value, b: Value) -> Bool {
+  a.number.is_finite() and b.number.is_finite() and a.number != b.number
+}
+
+fn any_step(edit rng: Rng, value: Value) -> Step {
+  if rng.chance(0.25) { return :convert(one_of(edit rng, Precision.all)) }
+  first = any_constant(edit rng, value)
+  second = any_constant(edit rng, Value { ..value, number: value.number * first })
+  :compute(one_of(edit rng, Operator.all), first, second)
 }
 
 pub fn one_of<T: Copy>(edit rng: Rng, choices: [T]) -> T { choices[rng.below(choices.size)] }
