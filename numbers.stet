@@ -41,6 +41,7 @@ pub trait Raw: Plain {
   const highest_code: Point = highest_point
 
   code(self) -> Self.Code uses nothing
+    claim result.as_point() <= Self.highest_code
 }
 
 u8 is Raw {
@@ -105,7 +106,11 @@ pub trait Integer: Number {
   as_point(self) -> Point uses nothing
     claim Self.values.has(result) and Self.from_point(result) == self
 
+  // With the claim above, this shows that `values` has the type's numbers and no others.
   from_point(point: Point) -> Self uses nothing
+    require Self.values.has(point)
+    claim never panics
+    claim result.as_point() == point
 
   // Takes one comparison and not two, since a number below `first` wraps around to a huge distance.
   is_between(self, first: Self, last: Self) -> Bool uses nothing

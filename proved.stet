@@ -2,7 +2,7 @@
 // package's users can't import it.
 
 import half { BF16, F16 }
-import ./numbers { Raw }
+import ./numbers { Integer, Raw }
 import ./passing { Passing }
 import ./solver/ranges { Range }
 
@@ -29,3 +29,21 @@ pub fn splits_f64(ranges: [Range], raw: F64) -> Bool { is_split(ranges, raw) }
 pub fn splits_f32(ranges: [Range], raw: F32) -> Bool { is_split(ranges, raw) }
 pub fn splits_f16(ranges: [Range], raw: F16) -> Bool { is_split(ranges, raw) }
 pub fn splits_bf16(ranges: [Range], raw: BF16) -> Bool { is_split(ranges, raw) }
+
+pub proof fn an_integer_is_its_own_code() {
+  claim every raw: u8 { raw.code().as_point() == raw }
+  claim every raw: i8 { raw.code().as_point() == raw }
+  claim every raw: u16 { raw.code().as_point() == raw }
+  claim every raw: i16 { raw.code().as_point() == raw }
+  claim every raw: u32 { raw.code().as_point() == raw }
+  claim every raw: i32 { raw.code().as_point() == raw }
+  claim every raw: u64 { raw.code().as_point() == raw }
+  claim every raw: Int { raw.code().as_point() == raw }
+}
+
+pub proof fn a_float_goes_by_its_bits() {
+  claim every raw: F64 { raw.code().as_point() == raw.bits() }
+  claim every raw: F32 { raw.code().as_point() == raw.bits() }
+  claim every raw: F16 { raw.code().as_point() == raw.bits() }
+  claim every raw: BF16 { raw.code().as_point() == raw.bits() }
+}
