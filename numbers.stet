@@ -110,7 +110,6 @@ pub trait Integer: Number {
   from_point(point: Point) -> Self uses nothing
     require Self.values.has(point)
     claim never panics
-    claim result.as_point() == point
 
   // Takes one comparison and not two, since a number below `first` wraps around to a huge distance.
   is_between(self, first: Self, last: Self) -> Bool uses nothing

@@ -3,11 +3,12 @@
 import bitset { BitSet }
 import ./numbers { Integer, Raw }
 import ./screening
-import ./solver/ranges as sets { Point, Range, covers, is_canonical }
+import ./solver/ranges as sets { Point, Range, covers, is_canonical, is_within }
 
 // A set of raw values of type R. If R is a float, the ranges are of its bit patterns.
 pub type Passing<R: Raw> { pub readonly ranges: List<Range> }
   claim is_canonical(@ranges)
+  claim is_within(@ranges, R.Code.values.first, R.Code.values.last)
   claim every point: Point {
     if covers(@ranges, point) { R.Code.values.has(point) }
   }
@@ -30,23 +31,25 @@ internal fn Passing.within(ranges: [Range]) -> Passing<R> {
 // Whether this reading passes.
 pub fn Passing.has(self, raw: R) -> Bool {
   claim result == covers(@ranges, raw.code().as_point())
+  claim never panics
+  claim terminates
 
   sets.contains(@ranges, raw.code().as_point())
 }
 
 // The positions of the readings that pass.
 pub fn Passing.screen(self, raws: [R]) -> BitSet {
-  tested claim every at in 0..raws.size + 64 {
-    result.has(at) == (at < raws.size and @has(raws[at]))
-  }
+  claim every at: Int { result.has(at) == (0 <= at < raws.size and @has(raws[at])) }
 
-  BitSet.of_words(screening.mask_words(@ranges, raws))
+  prove every at, raw in raws { screening.verdicts_of(@ranges, raws)[at] == @has(raw) }
+  screening.positions(@ranges, raws)
 }
 
 // How many of the readings pass.
 pub fn Passing.count(self, raws: [R]) -> Size {
-  tested claim result == raws.count(raw => @has(raw))
+  claim result == raws.count(raw => @has(raw))
 
+  prove every at, raw in raws { screening.verdicts_of(@ranges, raws)[at] == @has(raw) }
   screening.count(@ranges, raws)
 }
 

@@ -15,6 +15,8 @@ fn is_split<R: Raw>(ranges: [Range], raw: R) -> Bool {
   passes.union(rest).has(raw)
     and not passes.intersection(rest).has(raw)
     and not (passes.is_empty() and rest.is_empty())
+    and passes.screen([raw]).has(0) != rest.screen([raw]).has(0)
+    and passes.count([raw]) + rest.count([raw]) == 1
 }
 
 pub fn splits_u8(ranges: [Range], raw: u8) -> Bool { is_split(ranges, raw) }

@@ -26,6 +26,10 @@ pub spec fn is_canonical(ranges: [Range]) -> Bool {
   }
 }
 
+pub spec fn is_within(ranges: [Range], first: Int, last: Int) -> Bool {
+  every range in ranges { first <= range.first and range.last <= last }
+}
+
 pub fn contains(ranges: [Range], point: Point) -> Bool {
   claim if is_canonical(ranges) { result == covers(ranges, point) }
 
