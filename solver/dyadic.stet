@@ -8,6 +8,13 @@
 // leaves it strictly between the same two even significands as the true value. So comparing it with
 // any number of fewer bits gives the exact answer, and comparing is all that the solver does.
 
+part proofs/dyadic
+
+import ./scale {
+  finest_exponent, have_same_sign, scaling_keeps_order, weight, weight_grows, weight_product,
+  weight_ratio,
+}
+
 const short_bits = 54
 
 // A dividend of this many bits leaves 62 or 63 in the quotient, which is more than any float has.
@@ -20,15 +27,66 @@ pub data Dyadic { significand: i128, exponent: Int }
 
 pub const zero = Dyadic { significand: 0, exponent: 0 }
 
+// The number, in scale.stet's units.
+pub spec fn Dyadic.value(self) -> Int { @significand * weight(@exponent) }
+
+pub spec fn Dyadic.fits(self, bits: Int, max_exponent: Int) -> Bool {
+  require bits >= 0
+
+  -(1 << bits) < @significand < 1 << bits and -max_exponent <= @exponent <= max_exponent
+}
+
+pub spec fn Dyadic.is_short(self) -> Bool { @fits(short_bits, 1100) }
+
+pub spec fn Dyadic.is_sum(self) -> Bool { @fits(long_bits, 1300) }
+
+// Every number that the solver works out is within these limits.
+pub spec fn Dyadic.is_long(self) -> Bool { @fits(long_bits, 2700) }
+
+// The number is top / bottom, or else is that rounded to odd, with more than the given bits.
+pub spec fn Dyadic.stands_for(self, top: Int, bottom: Int, bits: Int) -> Bool {
+  require bits >= 0
+
+  @value() * bottom == top
+    or (@significand % 2 != 0
+      and (@significand > 1 << bits or @significand < -(1 << bits))
+      and (@value() - weight(@exponent)) * bottom < top < (@value() + weight(@exponent)) * bottom)
+}
+
 pub fn Dyadic.is_positive(self) -> Bool { @significand > 0 }
 
 pub fn Dyadic.negated(self) -> Dyadic { Dyadic { ..self, significand: -@significand } }
 
 // The power of two of the highest bit. For zero, it's one less than the exponent.
-pub fn Dyadic.top_exponent(self) -> Int { @exponent + bit_width(@significand) - 1 }
+pub fn Dyadic.top_exponent(self) -> Int {
+  spec size = max(@value(), -@value())
+
+  proved require @is_long()
+  claim if @significand != 0 {
+    weight(result) <= size < weight(result + 1) and result >= @exponent
+  }
+
+  claim if @significand == 0 { result == @exponent - 1 }
+  claim result < @exponent + 128
+
+  width = bit_width(@significand)
+  proof if @significand != 0 {
+    weight_ratio(@exponent, @exponent + width - 1)
+    weight_ratio(@exponent, @exponent + width)
+    scaling_keeps_order(max(@significand, -@significand), 1 << (width - 1), weight(@exponent))
+    scaling_keeps_order(max(@significand, -@significand), 1 << width, weight(@exponent))
+  }
+
+  @exponent + width - 1
+}
 
 // Multiplies two short numbers exactly.
 pub fn Dyadic.times(self, other: Dyadic) -> Dyadic {
+  proved require @is_short(), other.is_short()
+  claim result.is_long()
+  claim result.value() * weight(0) == @value() * other.value()
+
+  proof weight_product(@exponent, other.exponent)
   Dyadic { significand: @significand * other.significand, exponent: @exponent + other.exponent }
 }
 
@@ -36,20 +94,47 @@ pub fn Dyadic.times(self, other: Dyadic) -> Dyadic {
 // more than a product of two floats has, so the sum can still be divided by one float and compared
 // with another.
 pub inline fn Dyadic.plus(self, other: Dyadic) -> Dyadic {
+  proved require @is_short(), other.is_short()
+  claim result.is_sum()
+  claim result.stands_for(@value() + other.value(), 1, 2 * short_bits)
+
   if @significand == 0 { return other }
   if other.significand == 0 { return self }
 
   (a, b) = (@widened(short_bits), other.widened(short_bits))
   (large, small) = if a.exponent >= b.exponent { (a, b) } else { (b, a) }
-  shift = min(large.exponent - small.exponent, max_alignment)
-  exponent = large.exponent - shift
-  rounded_to_odd(small.floor(exponent).plus(large.significand << shift), exponent)
+  large.plus_smaller(small)
+}
+
+inline fn Dyadic.plus_smaller(self, small: Dyadic) -> Dyadic {
+  proved require @fits(short_bits, 1200), small.fits(short_bits, 1200)
+  proved require not @fits(short_bits - 1, 1200), small.exponent <= @exponent
+  claim result.is_sum()
+  claim result.stands_for(@value() + small.value(), 1, 2 * short_bits)
+
+  shift = min(@exponent - small.exponent, max_alignment)
+  large = @shifted(shift)
+  proof weight_grows(small.exponent, large.exponent)
+  low = small.floor(large.exponent)
+  prove -(1 << 115) < large.significand < 1 << 115
+  prove -(1 << short_bits) <= low.count <= 1 << short_bits
+  prove low.is_exact or shift == max_alignment
+  rounded_to_odd(low.plus(large.significand), large.exponent)
 }
 
 // Divides a short number, or a sum of two, by a short number. The quotient is exact, or else is
 // rounded to odd at 62 bits or more.
 pub inline fn Dyadic.over(self, divisor: Dyadic) -> Dyadic {
   require divisor.significand != 0
+  proved require @is_sum(), divisor.is_short()
+  claim result.is_long()
+  claim if divisor.significand > 0 {
+    result.stands_for(@value() * weight(0), divisor.value(), short_bits)
+  }
+
+  claim if divisor.significand < 0 {
+    result.stands_for(-@value() * weight(0), -divisor.value(), short_bits)
+  }
 
   is_flipped = divisor.significand < 0
   size = u64(divisor.significand.abs())
@@ -57,20 +142,48 @@ pub inline fn Dyadic.over(self, divisor: Dyadic) -> Dyadic {
   // Every offset and conversion divides by 1.
   if size.is_power_of_two() {
     exponent = @exponent - divisor.exponent - size.trailing_zeros()
+    proof weight_ratio(divisor.exponent, divisor.exponent + size.trailing_zeros())
+    proof weight_product(exponent, divisor.exponent + size.trailing_zeros())
+    prove weight(exponent) * (size * weight(divisor.exponent)) == weight(@exponent) * weight(0)
+    prove @significand * weight(exponent) * (size * weight(divisor.exponent))
+      == @value() * weight(0)
     return Dyadic { significand: if is_flipped { -@significand } else { @significand }, exponent }
   }
 
-  // The quotient fits in 64 bits, so one instruction finds it.
-  top = Dyadic { ..self, significand: @significand.abs() }.widened(long_bits)
+  quotient = @abs().long_division(divisor.abs())
+  if (@significand < 0) == is_flipped { quotient } else { quotient.negated() }
+}
+
+// The quotient fits in 64 bits, so one instruction finds it.
+inline fn Dyadic.long_division(self, divisor: Dyadic) -> Dyadic {
+  proved require @is_sum(), divisor.is_short(), @significand >= 0, divisor.significand > 0
+  claim result.is_long()
+  claim result.stands_for(@value() * weight(0), divisor.value(), short_bits)
+
+  top = @widened(long_bits)
+  size = u64(divisor.significand)
   shift = short_bits - size.bit_width()
-  (quotient, remainder) =
-    u64(top.significand >> 64).div_wide(u64.wrap(top.significand), size << shift)
-  odd: i128 = quotient | u64(remainder != 0)
-  Dyadic {
-    significand: if (@significand < 0) == is_flipped { odd } else { -odd },
+  proof shifts_to_width(size, size.bit_width(), short_bits)
+  bottom = size << shift
+  (quotient, remainder) = u64(top.significand >> 64).div_wide(u64.wrap(top.significand), bottom)
+  prove quotient * bottom + remainder == top.significand
+  odd = Dyadic {
+    significand: quotient | u64(remainder != 0),
     exponent: top.exponent - divisor.exponent + shift,
   }
+
+  prove odd.significand
+    == if remainder != 0 and quotient % 2 == 0 { quotient + 1 } else { quotient }
+  prove remainder == 0 or quotient > 1 << short_bits
+  prove divisor.value() == bottom * weight(divisor.exponent - shift) by {
+    weight_ratio(divisor.exponent - shift, divisor.exponent)
+  }
+
+  proof quotient_in_units(odd, top.significand, top.exponent, bottom, divisor.exponent - shift)
+  odd
 }
+
+fn Dyadic.abs(self) -> Dyadic { Dyadic { ..self, significand: @significand.abs() } }
 
 // How many whole steps of some grid a number is from zero, rounded down, and whether it's exactly
 // on that step.
@@ -83,31 +196,79 @@ pub fn Floor.first_past(self, or_equal: Bool) -> i128 {
   if @is_exact and or_equal { @count } else { @count + 1 }
 }
 
-// Rounds down to a multiple of 2^unit. The caller sees to it that the count fits an i128.
+// Rounds down to a multiple of 2^unit.
 pub fn Dyadic.floor(self, unit: Int) -> Floor {
+  proved require @is_long(), -1300 <= unit <= 1300
+  proved require @exponent <= unit or max(@value(), -@value()) <= (1 << 64) * weight(unit)
+  claim result.count * weight(unit) <= @value() < (result.count + 1) * weight(unit)
+  claim result.is_exact == (result.count * weight(unit) == @value())
+
   if @significand == 0 { return Floor { count: 0, is_exact: true } }
   if @exponent >= unit {
+    proof weight_ratio(unit, @exponent)
     return Floor { count: @significand << (@exponent - unit), is_exact: true }
   }
 
   // A shift of 127 leaves just the sign, as any longer one would.
   shift = min(unit - @exponent, 127)
   count = @significand >> shift
+  proof {
+    spec step = 1 << (unit - @exponent)
+    prove count * (1 << shift) <= @significand < (count + 1) * (1 << shift)
+    prove step >= 1 << shift
+    prove count * step <= @significand < (count + 1) * step
+    prove (count * step == @significand) == (count << shift == @significand)
+    weight_ratio(@exponent, unit)
+    scaling_keeps_order(count * step, @significand, weight(@exponent))
+    scaling_keeps_order((count + 1) * step, @significand, weight(@exponent))
+  }
+
   Floor { count, is_exact: count << shift == @significand }
 }
 
 fn rounded_to_odd(floor: Floor, exponent: Int) -> Dyadic {
-  Dyadic { significand: if floor.is_exact { floor.count } else { floor.count | 1 }, exponent }
+  claim result.significand == floor.count + Int(not floor.is_exact and floor.count % 2 == 0)
+
+  Dyadic {
+    significand: if floor.is_exact { floor.count } else { 2 * (floor.count >> 1) + 1 },
+    exponent,
+  }
 }
 
 // The same number, with its significand shifted up to the given width.
 fn Dyadic.widened(self, bits: Int) -> Dyadic {
-  shift = bits - bit_width(@significand)
+  proved require 0 < bits <= long_bits, @fits(bits, 1300)
+  claim result.value() == @value() and @exponent - bits <= result.exponent <= @exponent
+  claim have_same_sign(result.significand, @significand)
+  claim @significand == 0 or has_width(max(result.significand, -result.significand), bits)
+
+  width = bit_width(@significand)
+  proof if @significand != 0 {
+    shifts_to_width(max(@significand, -@significand), width, bits)
+  }
+
+  @shifted(bits - width)
+}
+
+inline fn Dyadic.shifted(self, shift: Int) -> Dyadic {
+  proved require shift >= 0, @exponent - shift >= finest_exponent
+  claim result.value() == @value()
+
+  proof weight_ratio(@exponent - shift, @exponent)
   Dyadic { significand: @significand << shift, exponent: @exponent - shift }
 }
 
 fn bit_width(number: i128) -> Int {
+  claim if number == 0 { result == 0 } else { has_width(max(number, -number), result) }
+  claim 0 <= result <= 128
+
   magnitude = number.abs()
   high = u64(magnitude >> 64)
+  proof if high != 0 {
+    prove has_width(high, high.bit_width())
+    shift_of_sum(64, high.bit_width() - 1)
+    shift_of_sum(64, high.bit_width())
+  }
+
   if high == 0 { u64(magnitude).bit_width() } else { 64 + high.bit_width() }
 }

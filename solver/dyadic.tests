@@ -1,11 +1,11 @@
 import big { Integer }
 import random { Rng }
 
-// Big integers hold each number in full, as a multiple of 2^finest_exponent.
-const finest_exponent = -600
+// Big integers hold each number in full, as a multiple of 2^unit_exponent.
+const unit_exponent = -600
 
 fn in_full(number: Dyadic) -> Integer {
-  Integer.from_i128(number.significand).shl(number.exponent - finest_exponent)
+  Integer.from_i128(number.significand).shl(number.exponent - unit_exponent)
 }
 
 // Favors runs of ones and zeros, which make sums carry and cancel.
@@ -40,7 +40,7 @@ test "a quotient is exact or rounded to odd" (seed: u64) {
   for _ in 0..100 {
     (a, b) = (any_short(edit rng), any_short(edit rng))
     if b.significand == 0 { continue }
-    expect is_faithful(a.over(b), 62, in_full(a).shl(-finest_exponent), in_full(b))
+    expect is_faithful(a.over(b), 62, in_full(a).shl(-unit_exponent), in_full(b))
   }
 }
 

@@ -1,0 +1,91 @@
+part of dyadic
+
+// No number of so few bits lies between a rounded one and the fraction that it stands for.
+pub proof fn compares_alike(
+  rounded: Dyadic,
+  bits: Int,
+  top: Int,
+  bottom: Int,
+  significand: Int,
+  exponent: Int,
+) {
+  require bits >= 0, bottom > 0, rounded.stands_for(top, bottom, bits)
+  require -(1 << bits) <= significand <= 1 << bits
+  require exponent >= finest_exponent, rounded.exponent >= finest_exponent
+  claim have_same_sign(
+    significand * weight(exponent) - rounded.value(),
+    significand * weight(exponent) * bottom - top,
+  )
+
+  spec other = significand * weight(exponent)
+  spec unit = weight(rounded.exponent)
+  if rounded.value() * bottom == top {
+    scaling_keeps_order(other, rounded.value(), bottom)
+  } else {
+    is_a_unit_away(rounded.significand, rounded.exponent, significand, exponent)
+    scaling_keeps_order(other, rounded.value() - unit, bottom)
+    scaling_keeps_order(other, rounded.value() + unit, bottom)
+  }
+}
+
+proof fn is_a_unit_away(odd: Int, unit: Int, significand: Int, exponent: Int) {
+  require odd % 2 != 0, max(significand, -significand) < max(odd, -odd)
+  require exponent >= finest_exponent, unit >= finest_exponent
+  claim significand * weight(exponent) <= odd * weight(unit) - weight(unit)
+    or significand * weight(exponent) >= odd * weight(unit) + weight(unit)
+
+  if exponent > unit {
+    weight_ratio(unit + 1, exponent)
+    weight_ratio(unit, unit + 1)
+    spec half = significand * (1 << (exponent - (unit + 1)))
+    prove significand * weight(exponent) == 2 * half * weight(unit)
+    scaling_keeps_order(2 * half, odd - 1, weight(unit))
+    scaling_keeps_order(2 * half, odd + 1, weight(unit))
+  } else {
+    spec size = max(significand, -significand)
+    weight_grows(exponent, unit)
+    mul_monotonic(weight(exponent), weight(unit), size)
+    mul_monotonic(size, max(odd, -odd) - 1, weight(unit))
+  }
+}
+
+spec fn has_width(size: Int, bits: Int) -> Bool { bits > 0 and 1 << (bits - 1) <= size < 1 << bits }
+
+proof fn shifts_to_width(size: Int, width: Int, bits: Int) {
+  require has_width(size, width), bits > 0, size < 1 << bits
+  claim width <= bits and has_width(size * (1 << (bits - width)), bits)
+
+  prove width <= bits
+
+  shift_of_sum(width - 1, bits - width)
+  shift_of_sum(width, bits - width)
+  scaling_keeps_order(size, 1 << (width - 1), 1 << (bits - width))
+  scaling_keeps_order(size, 1 << width, 1 << (bits - width))
+}
+
+proof fn quotient_in_units(
+  odd: Dyadic,
+  top: Int,
+  top_exponent: Int,
+  bottom: Int,
+  bottom_exponent: Int,
+) {
+  require min(odd.exponent, min(top_exponent, bottom_exponent)) >= finest_exponent
+  require odd.exponent == top_exponent - bottom_exponent
+  require odd.significand * bottom == top
+    or (odd.significand % 2 != 0
+      and odd.significand > 1 << short_bits
+      and (odd.significand - 1) * bottom < top < (odd.significand + 1) * bottom)
+  claim odd.stands_for(
+    top * weight(top_exponent) * weight(0),
+    bottom * weight(bottom_exponent),
+    short_bits,
+  )
+
+  spec unit = weight(odd.exponent) * weight(bottom_exponent)
+  weight_product(odd.exponent, bottom_exponent)
+  prove top * weight(top_exponent) * weight(0) == top * unit
+  scaling_keeps_order((odd.significand - 1) * bottom, top, unit)
+  scaling_keeps_order(odd.significand * bottom, top, unit)
+  scaling_keeps_order((odd.significand + 1) * bottom, top, unit)
+}
