@@ -34,6 +34,15 @@ pub fn Precision.round(self, number: F64) -> F64 {
   }
 }
 
+pub fn Precision.bits(self, number: F64) -> u64 {
+  match self {
+    :f64 => number.bits()
+    :f32 => F32(number).bits()
+    :f16 => F16.from_f64(number).bits()
+    :bf16 => BF16.from_f64(number).bits()
+  }
+}
+
 pub fn Precision.round_integer(self, integer: i128) -> F64 {
   if integer < 0 { return -@round_integer(-integer) }
   size = u64(integer)
