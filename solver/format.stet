@@ -4,7 +4,11 @@
 // *rank* is its place among all the floats but NaN: +0 has rank 0, -0 has rank -1, and the others
 // lie on either side in order. An interval of floats is therefore a range of ranks.
 
+part proofs/format
+
 import ./dyadic { Dyadic, Floor }
+import ./ieee { highest_rank, is_rank, value_of }
+import ./scale { have_same_sign, weight }
 
 pub table Format | exponent_bits: Int | fraction_bits: Int {
   f64            | 11                 | 52
@@ -22,41 +26,85 @@ pub fn mirrored(rank: Int) -> Int { -1 - rank }
 pub fn Format.sign_bit(self) -> u64 { u64(1) << (@exponent_bits + @fraction_bits) }
 
 // The magnitude of infinity, which is also the highest rank.
-pub fn Format.infinity(self) -> Int { ((1 << @exponent_bits) - 1) << @fraction_bits }
+pub fn Format.infinity(self) -> Int {
+  claim result == highest_rank(self)
+
+  ((1 << @exponent_bits) - 1) << @fraction_bits
+}
 
 pub fn Format.lowest_rank(self) -> Int { mirrored(@infinity()) }
 
 // The rank of a number that this format can hold, or none for a NaN.
 pub fn Format.rank(self, value: F64) -> Int? {
+  claim (result is none) == value.is_nan()
+  claim if result is some(rank) { is_rank(self, rank) }
+  claim if ieee.holds(self, value) { ieee.value(self, result) == value_of(value) }
+
+  proof ieee.kind_of(value)
+  proof ieee.kind_of(value.abs())
   if value.is_nan() { return none }
   magnitude = if value.is_finite() { Int(@floor(exact(value.abs())).count) } else { @infinity() }
+  prove every rank: Int {
+    if is_rank(self, rank) and ieee.value(self, rank) == value_of(value) {
+      ieee.magnitude(rank) == magnitude
+    }
+  } by {
+    ieee.sizes_are_in_order(self, magnitude, ieee.magnitude(rank))
+  }
+
   if value.bits() < Format.f64.sign_bit() { magnitude } else { mirrored(magnitude) }
 }
 
 pub fn exact(value: F64) -> Dyadic {
   require value.is_finite()
+  claim result.is_short() and result.value() == value_of(value).units()
 
+  proof ieee.kind_of(value)
   size = Format.f64.value(Int(value.abs().bits()))
   if value < 0.0 { size.negated() } else { size }
+}
+
+// The count is the last finite magnitude that's no more than the number.
+pub spec fn Format.is_floor(self, floor: Floor, number: Int) -> Bool {
+  0 <= floor.count < highest_rank(self) and every magnitude in 0..highest_rank(self) {
+    (ieee.size(self, magnitude) <= number) == (magnitude <= floor.count)
+      and (ieee.size(self, magnitude) == number) == (magnitude == floor.count and floor.is_exact)
+  }
 }
 
 // The magnitude of the largest finite float that's no more than the number.
 pub inline fn Format.floor(self, number: Dyadic) -> Floor {
   require number.significand >= 0
+  proved require number.is_long()
+  claim @is_floor(result, number.value()) by {
+    neighbors_make_a_floor(self, result, number.value())
+  }
 
+  proof ieee.sizes_at_the_ends(self)
   if not number.is_positive() { return Floor { count: 0, is_exact: true } }
-  if number.top_exponent() > @bias() { return Floor { count: @infinity() - 1, is_exact: false } }
+  top = number.top_exponent()
+  if top > @bias() {
+    proof scale.weight_grows(@bias() + 1, top)
+    return Floor { count: @infinity() - 1, is_exact: false }
+  }
 
   // A normal float's leading bit carries into the exponent field, which makes that field right.
-  unit = max(number.top_exponent() - @fraction_bits, @subnormal_unit())
-  number.floor(unit).plus((unit - @subnormal_unit()) << @fraction_bits)
+  unit = max(top - @fraction_bits, @subnormal_unit())
+  proof fits_the_significand(self, number.value(), top, unit)
+  steps = number.floor(unit)
+  proof floor_on_grid(self, number.value(), top, unit, steps.count)
+  steps.plus((unit - @subnormal_unit()) << @fraction_bits)
 }
 
 // Where the numbers that round to this rank begin. A tie goes to the even magnitude. That one rule
 // also covers overflow, since infinity's magnitude is even, and an exact zero, which becomes +0.
 pub fn Format.boundary_below(self, rank: Int) -> Boundary {
   require @lowest_rank() < rank <= @infinity()
+  claim result.value.is_short() and result.value.value() == ieee.midpoint_below(self, rank)
+  claim result.tie_rounds_up == (ieee.magnitude(rank) % 2 == 0)
+  claim have_same_sign(result.value.significand, rank), rank != 0 or result.value == dyadic.zero
 
+  proof unfold ieee.midpoint_below(self, rank)
   if rank == 0 { return Boundary { value: dyadic.zero, tie_rounds_up: true } }
   if rank > 0 {
     return Boundary { value: @midpoint_after(rank - 1), tie_rounds_up: rank % 2 == 0 }
@@ -67,12 +115,28 @@ pub fn Format.boundary_below(self, rank: Int) -> Boundary {
 }
 
 fn Format.midpoint_after(self, magnitude: Int) -> Dyadic {
+  proved require 0 <= magnitude < highest_rank(self)
+  claim result.is_short() and result.significand > 0
+  claim 2 * result.value() == ieee.size(self, magnitude) + ieee.size(self, magnitude + 1)
+
   lower = @value(magnitude)
+  proof scale.weight_ratio(lower.exponent - 1, lower.exponent)
   Dyadic { significand: 2 * lower.significand + 1, exponent: lower.exponent - 1 }
 }
 
 // The value of a finite magnitude. Adding 1 to its significand gives the next float.
 fn Format.value(self, magnitude: Int) -> Dyadic {
+  proved require 0 <= magnitude < highest_rank(self)
+  claim 0 <= result.significand < 1 << 53 and -1074 <= result.exponent <= 971
+  claim result.value() == ieee.size(self, magnitude)
+  claim result.value() + weight(result.exponent) == ieee.size(self, magnitude + 1)
+
+  proof {
+    ieee.size_in_parts(self, magnitude)
+    unfold ieee.significand_of(self, magnitude)
+    unfold ieee.exponent_of(self, magnitude)
+  }
+
   doublings = max((magnitude >> @fraction_bits) - 1, 0)
   Dyadic {
     significand: magnitude - (doublings << @fraction_bits),

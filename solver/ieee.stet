@@ -19,6 +19,8 @@ pub spec type Unrounded = nan | infinite(Bool) | zero(Bool) | fraction(Int, Int)
 pub type Relation = less | equal | greater | unordered
 
 pub spec fn highest_rank(format: Format) -> Int {
+  claim 0x7c00 <= result <= 0x7ff0_0000_0000_0000
+
   ((1 << format.exponent_bits) - 1) * (1 << format.fraction_bits)
 }
 

@@ -74,6 +74,23 @@ pub proof fn sizes_are_in_order(format: Format, a: Int, b: Int) {
   size_grows(format, min(a, b), max(a, b))
 }
 
+pub proof fn sizes_at_the_ends(format: Format) {
+  spec highest = highest_rank(format)
+
+  claim size(format, 0) == 0 and size(format, 1) > 0
+  claim size(format, highest - 1) < size(format, highest)
+  claim size(format, highest) == weight(1 << (format.exponent_bits - 1))
+
+  sizes_are_in_order(format, 0, 1)
+  sizes_are_in_order(format, highest - 1, highest)
+  size_on_grid(format, (1 << format.exponent_bits) - 2, 1 << format.fraction_bits)
+  weight_ratio(
+    (1 << (format.exponent_bits - 1)) - format.fraction_bits,
+    1 << (format.exponent_bits - 1),
+  )
+  cases format
+}
+
 // A midpoint is between its two floats, and so on the same side of every other. Only the one
 // between the two zeros is a float itself.
 pub proof fn midpoint_splits(format: Format, rank: Int, other: Int) {
