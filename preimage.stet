@@ -101,7 +101,7 @@ pub fn Chain.to_bf16(take self) -> Chain<R, BF16> { @then(conversion) }
 // Finds every raw value for which running the chain would pass the test.
 pub fn Chain.passing(self, test: Test<F>) -> Passing<R> {
   var floats = test.accepted()
-  for step in reverse @steps { step.invert(edit floats) }
+  for step in reverse @steps { floats = step.preimage(floats) }
   Passing<R>.within(if R.float_format is none { floats.integers() } else { floats.bit_patterns() })
 }
 

@@ -1,11 +1,67 @@
 // The set of floats that pass a comparison, which is where working backward starts, and the raw
 // values behind a set, which is where it ends.
 
+import ./dyadic { Dyadic }
 import ./format { Format, mirrored }
-import ./ranges { Point, Range, highest_point, lowest_point, merged, push_unless_empty }
+import ./ieee { Relation, Unrounded, highest_rank, reaches, value_of }
+import ./ranges {
+  Point, Range, covers, highest_point, is_canonical, is_within, lowest_point, merged,
+  push_unless_empty,
+}
+import ./scale { weight }
 
 // Nothing in a chain can tell one NaN from another, so they're all in a set or all out of it.
-pub data FloatSet { format: Format, ranks: List<Range>, has_nan: Bool }
+pub type FloatSet {
+  pub readonly format: Format,
+  pub readonly ranks: List<Range>,
+  pub readonly has_nan: Bool,
+}
+  claim is_canonical(@ranks)
+  claim are_ranks(@format, @ranks)
+
+pub spec fn are_ranks(format: Format, ranks: [Range]) -> Bool {
+  is_within(ranks, -1 - highest_rank(format), highest_rank(format))
+}
+
+pub spec fn FloatSet.includes(self, float: Int?) -> Bool {
+  rank = float else return @has_nan
+  covers(@ranks, rank)
+}
+
+// The result rounds to one of the set's floats.
+pub spec fn FloatSet.catches(self, exact: Unrounded) -> Bool {
+  if exact is :nan { @has_nan } else { lands_in_any(@format, @ranks, exact) }
+}
+
+pub spec fn lands_in_any(format: Format, ranks: [Range], exact: Unrounded) -> Bool {
+  any range in ranks { lands_in(format, range, exact) }
+}
+
+pub spec fn lands_in(format: Format, range: Range, exact: Unrounded) -> Bool {
+  reaches(format, exact, range.first) and not reaches(format, exact, range.last + 1)
+}
+
+pub proof fn catches_what_it_includes(set: FloatSet, exact: Unrounded, float: Int?) {
+  require exact.is_valid(), ieee.rounds_to(set.format, exact, float)
+  claim set.catches(exact) == set.includes(float), ieee.is_float(set.format, float)
+
+  if float is some(rank) {
+    prove every range in set.ranks {
+      lands_in(set.format, range, exact) == (range.first <= rank <= range.last)
+    } by {
+      ieee.reaches_up_to(set.format, exact, rank, range.first)
+      ieee.reaches_up_to(set.format, exact, rank, range.last + 1)
+    }
+  }
+}
+
+pub inline fn FloatSet.new(format: Format, take ranks: List<Range>, has_nan: Bool) -> FloatSet {
+  proved require is_canonical(ranks), are_ranks(format, ranks)
+
+  FloatSet { format, ranks, has_nan }
+}
+
+pub inline fn FloatSet.into_ranks(take self) -> List<Range> { take @ranks }
 
 // A comparison is true for some of the four ways in which a value can relate to the limit.
 pub data Relations {
@@ -15,8 +71,26 @@ pub data Relations {
   unordered: Bool = false,
 }
 
+pub spec fn Relations.has(self, relation: Relation) -> Bool {
+  match relation {
+    :less => @less
+    :equal => @equal
+    :greater => @greater
+    :unordered => @unordered
+  }
+}
+
 // The floats that relate to the limit in one of the accepted ways.
 pub fn FloatSet.compared(format: Format, limit: F64, accepted: Relations) -> FloatSet {
+  claim result.format == format
+  claim every float: Int? {
+    if ieee.is_float(format, float) and ieee.holds(format, limit) {
+      result.includes(float)
+        == accepted.has(ieee.relation(ieee.value(format, float), value_of(limit)))
+    }
+  }
+
+  proof ieee.kind_of(limit)
   var ranks = List<Range>()
   if format.rank(limit) is some(rank) {
     (first, last) = if limit == 0.0 { (-1, 0) } else { (rank, rank) }  // The two zeros are equal.
@@ -26,6 +100,14 @@ pub fn FloatSet.compared(format: Format, limit: F64, accepted: Relations) -> Flo
 
     if accepted.equal { push_unless_empty(edit ranks, first, last) }
     if accepted.greater { push_unless_empty(edit ranks, last + 1, format.infinity()) }
+    prove every other: Int {
+      if ieee.is_rank(format, other) and ieee.value(format, rank) == value_of(limit) {
+        ieee.relation(ieee.value(format, other), value_of(limit))
+          == if other < first { :less } else if other > last { :greater } else { :equal }
+      }
+    } by {
+      ieee.ranks_are_in_order(format, other, rank)
+    }
   } else if accepted.unordered {
     ranks.push(Range { first: format.lowest_rank(), last: format.infinity() })
   }
@@ -35,15 +117,33 @@ pub fn FloatSet.compared(format: Format, limit: F64, accepted: Relations) -> Flo
 
 // Whether the set has a number that its format can hold.
 pub fn FloatSet.has(self, value: F64) -> Bool {
+  claim if ieee.holds(@format, value) { result == @catches(ieee.unchanged(value_of(value))) }
+
   rank = @format.rank(value) else return @has_nan
+  proof ieee.a_float_rounds_to_itself(@format, rank)
+  proof catches_what_it_includes(self, ieee.unchanged(ieee.value(@format, rank)), rank)
   ranges.contains(@ranks, rank)
 }
 
 // The bit patterns of the set's floats, in no particular order.
 pub fn FloatSet.bit_patterns(self) -> List<Range> {
+  claim every bits: Point {
+    if 0 <= bits < 2 << (@format.exponent_bits + @format.fraction_bits) {
+      covers(result, bits) == @includes(ieee.from_bits(@format, bits))
+    }
+  }
+
   sign: i128 = @format.sign_bit()
   var patterns = List<Range>()
-  for range in @ranks {
+  prove highest_rank(@format) + 1 < sign by { cases @format }
+  for at, range in @ranks {
+    invariant every bits: Point {
+      if 0 <= bits < 2 * sign {
+        covers(patterns, bits)
+          == covers(@ranks[..at], if bits < sign { bits } else { sign - 1 - bits })
+      }
+    }
+
     (first, last) = (Int(range.first), Int(range.last))
     push_unless_empty(edit patterns, max(first, 0), last)
     push_unless_empty(edit patterns, sign + max(mirrored(last), 0), sign + mirrored(first))
@@ -60,8 +160,14 @@ pub fn FloatSet.bit_patterns(self) -> List<Range> {
 
 // The integers that round to the set's floats.
 pub fn FloatSet.integers(self) -> List<Range> {
+  claim every point: Point { covers(result, point) == @catches(ieee.integer(point)) }
+
   var integers = List<Range>()
-  for range in @ranks {
+  for at, range in @ranks {
+    invariant every point: Point {
+      covers(integers, point) == lands_in_any(@format, @ranks[..at], ieee.integer(point))
+    }
+
     first = first_integer_reaching(@format, Int(range.first))
     end = first_integer_reaching(@format, Int(range.last) + 1)
     push_unless_empty(edit integers, first, end - 1)
@@ -72,13 +178,34 @@ pub fn FloatSet.integers(self) -> List<Range> {
 
 // The lowest Point that rounds to this rank or above it, or one past the highest if none does.
 fn first_integer_reaching(format: Format, rank: Int) -> i128 {
+  proved require rank >= -1 - highest_rank(format)
+  claim lowest_point <= result <= highest_point + 1
+  claim every point: Point {
+    (point >= result) == reaches(format, ieee.integer(point), rank)
+  }
+
   if rank == format.lowest_rank() { return lowest_point }
   if rank > format.infinity() { return highest_point + 1 }
 
   boundary = format.boundary_below(rank)
-  if boundary.value.top_exponent() >= 64 {
-    return if boundary.value.is_positive() { highest_point + 1 } else { lowest_point }
+  first_integer_past(boundary.value, or_equal: boundary.tie_rounds_up)
+}
+
+inline fn first_integer_past(number: Dyadic, or_equal: Bool) -> i128 {
+  proved require number.is_short(), number.significand != 0 or number == dyadic.zero
+  claim lowest_point <= result <= highest_point + 1
+  claim every point: Point {
+    (point >= result)
+      == (point * weight(0) > number.value() or (or_equal and point * weight(0) == number.value()))
   }
 
-  max(boundary.value.floor(0).first_past(or_equal: boundary.tie_rounds_up), lowest_point)
+  top = number.top_exponent()
+  proof scale.weight_ratio(0, 64)
+  if top >= 64 {
+    proof scale.weight_grows(64, top)
+    return if number.is_positive() { highest_point + 1 } else { lowest_point }
+  }
+
+  proof scale.weight_grows(top + 1, 64)
+  max(number.floor(0).first_past(or_equal), lowest_point)
 }

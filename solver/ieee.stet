@@ -26,6 +26,8 @@ pub spec fn highest_rank(format: Format) -> Int {
 
 pub spec fn is_rank(format: Format, rank: Int) -> Bool { magnitude(rank) <= highest_rank(format) }
 
+pub spec fn is_float(format: Format, float: Int?) -> Bool { is_rank(format, float else 0) }
+
 pub spec fn magnitude(rank: Int) -> Int {
   if rank < 0 { -1 - rank } else { rank }
 }

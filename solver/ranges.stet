@@ -30,6 +30,16 @@ pub spec fn is_within(ranges: [Range], first: Int, last: Int) -> Bool {
   every range in ranges { first <= range.first and range.last <= last }
 }
 
+pub proof fn within_by_points(ranges: [Range], first: Int, last: Int) {
+  require every point: Point {
+    if covers(ranges, point) { first <= point <= last }
+  }
+
+  claim is_within(ranges, first, last)
+
+  prove every range in ranges { covers(ranges, range.first) and covers(ranges, range.last) }
+}
+
 pub fn contains(ranges: [Range], point: Point) -> Bool {
   claim if is_canonical(ranges) { result == covers(ranges, point) }
 
@@ -38,6 +48,10 @@ pub fn contains(ranges: [Range], point: Point) -> Bool {
 }
 
 pub fn push_unless_empty(edit ranges: List<Range>, first: i128, last: i128) {
+  claim every point: Point {
+    covers(ranges, point) == (covers(old ranges, point) or first <= point <= last)
+  }
+
   if first <= last { ranges.push(Range { first, last }) }
 }
 

@@ -32,25 +32,26 @@ table Sign | factor: F64 {
 
 type Slope = rising | falling | flat
 
-// Replaces a set of rounded results with the inputs that give them.
-pub fn Step.invert(self, edit set: FloatSet) {
+// The inputs whose rounded results are in the set.
+pub fn Step.preimage(self, take results: FloatSet) -> FloatSet {
   slope = @operation.slope(:positive)
   if slope is not :flat and @operation is :mul_add(_, _) | :divide(_) {
-    @invert_line(is_rising: slope is :rising, edit set)
+    @invert_line(is_rising: slope is :rising, results)
   } else {
-    set = @preimage_by_signs(set)
+    @preimage_by_signs(results)
   }
 }
 
 // Each range comes from at most one, so this works in place. Only a NaN gives a NaN.
-fn Step.invert_line(self, is_rising: Bool, edit set: FloatSet) {
-  edit ranks = set.ranks
+fn Step.invert_line(self, is_rising: Bool, take results: FloatSet) -> FloatSet {
+  (output, has_nan) = (results.format, results.has_nan)
+  var ranks = results.into_ranks()
   if not is_rising { ranks.reverse() }
 
   var kept = 0
   for at in 0..ranks.size {
-    low = @line_crossing(is_rising, set.format, Int(ranks[at].first))
-    high = @line_crossing(is_rising, set.format, Int(ranks[at].last) + 1)
+    low = @line_crossing(is_rising, output, Int(ranks[at].first))
+    high = @line_crossing(is_rising, output, Int(ranks[at].last) + 1)
     (first, end) = if is_rising { (low, high) } else { (high, low) }
     if first == end { continue }
 
@@ -64,7 +65,7 @@ fn Step.invert_line(self, is_rising: Bool, edit set: FloatSet) {
   }
 
   ranks.truncate(kept)
-  set.format = @input
+  FloatSet.new(@input, ranks, has_nan)
 }
 
 // The first rank whose rounded result has risen to the given rank, or has fallen below it. That's
@@ -98,7 +99,7 @@ fn Step.preimage_by_signs(self, results: FloatSet) -> FloatSet {
   }
 
   // Every operation turns a NaN into a NaN.
-  FloatSet { format: @input, ranks: merged(ranks), has_nan: results.has_nan }
+  FloatSet.new(@input, merged(ranks), results.has_nan)
 }
 
 // The magnitudes of the inputs of one sign whose rounded results are in the set.

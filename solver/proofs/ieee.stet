@@ -142,14 +142,26 @@ pub proof fn reaches_lower(format: Format, exact: Unrounded, low: Int, high: Int
   }
 }
 
-pub proof fn a_float_rounds_to_itself(format: Format, rank: Int, rounded: Int?) {
-  require is_rank(format, rank), rounds_to(format, unchanged(value(format, rank)), rounded)
-  claim rounded == rank
+pub proof fn a_float_rounds_to_itself(format: Format, rank: Int) {
+  require is_rank(format, rank)
+  claim rounds_to(format, unchanged(value(format, rank)), rank)
 
-  if rounded is some(other) {
-    if other >= -highest_rank(format) { midpoint_splits(format, other, rank) }
-    if other < highest_rank(format) { midpoint_splits(format, other + 1, rank) }
-  }
+  if rank >= -highest_rank(format) { midpoint_splits(format, rank, rank) }
+  if rank < highest_rank(format) { midpoint_splits(format, rank + 1, rank) }
+}
+
+pub proof fn ranks_are_in_order(format: Format, a: Int, b: Int) {
+  require is_rank(format, a), is_rank(format, b)
+  claim relation(value(format, a), value(format, b))
+    == if a == b or magnitude(a) + magnitude(b) == 0 {
+      :equal
+    } else if a < b {
+      :less
+    } else {
+      :greater
+    }
+
+  sizes_are_in_order(format, magnitude(a), magnitude(b))
 }
 
 // The model and the language agree about what kind of number an F64 is.
