@@ -11,8 +11,9 @@ import half { BF16, F16 }
 import ./numbers
 import ./passing as answers
 import ./solver/float_set { FloatSet, Relations }
+import ./solver/operation { Operation, conversion }
 import ./solver/ranges
-import ./solver/step { Operation, Step, conversion }
+import ./solver/step { Step }
 
 // The types of raw reading: u8, i8, u16, i16, u32, i32, u64, Int, F64, F32, F16 and BF16.
 pub trait Raw = numbers.Raw

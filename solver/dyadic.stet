@@ -11,8 +11,8 @@
 part proofs/dyadic
 
 import ./scale {
-  finest_exponent, have_same_sign, scaling_keeps_order, weight, weight_grows, weight_product,
-  weight_ratio,
+  finest_exponent, have_same_sign, scaling_keeps_order, signed_by, weight, weight_grows,
+  weight_product, weight_ratio,
 }
 
 const short_bits = 54
@@ -51,6 +51,11 @@ pub spec fn Dyadic.stands_for(self, top: Int, bottom: Int, bits: Int) -> Bool {
     or (@significand % 2 != 0
       and (@significand > 1 << bits or @significand < -(1 << bits))
       and (@value() - weight(@exponent)) * bottom < top < (@value() + weight(@exponent)) * bottom)
+}
+
+pub spec fn Dyadic.is_quotient(self, top: Int, bottom: Int) -> Bool {
+  bottom != 0
+    and @stands_for(signed_by(bottom, top) * weight(0), signed_by(bottom, bottom), short_bits)
 }
 
 pub fn Dyadic.is_positive(self) -> Bool { @significand > 0 }
@@ -128,13 +133,7 @@ pub inline fn Dyadic.over(self, divisor: Dyadic) -> Dyadic {
   require divisor.significand != 0
   proved require @is_sum(), divisor.is_short()
   claim result.is_long()
-  claim if divisor.significand > 0 {
-    result.stands_for(@value() * weight(0), divisor.value(), short_bits)
-  }
-
-  claim if divisor.significand < 0 {
-    result.stands_for(-@value() * weight(0), -divisor.value(), short_bits)
-  }
+  claim result.is_quotient(@value(), divisor.value())
 
   is_flipped = divisor.significand < 0
   size = u64(divisor.significand.abs())

@@ -14,6 +14,10 @@ pub spec fn weight(exponent: Int) -> Int {
 
 pub spec fn have_same_sign(a: Int, b: Int) -> Bool { (a > 0) == (b > 0) and (a < 0) == (b < 0) }
 
+pub spec fn signed_by(sign: Int, number: Int) -> Int {
+  if sign < 0 { -number } else { number }
+}
+
 pub proof fn weight_ratio(low: Int, high: Int) {
   require finest_exponent <= low <= high
   claim weight(high) == (1 << (high - low)) * weight(low)

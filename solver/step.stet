@@ -7,30 +7,14 @@
 // Most steps are straight lines, which rise or fall all the way from one infinity to the other.
 // Those are solved for both signs at once.
 
-import ./dyadic { Dyadic }
 import ./float_set { FloatSet }
-import ./format { Format, exact, mirrored }
+import ./format { Format, mirrored }
+import ./operation { Operation, Sign, Slope }
 import ./ranges { Range, merged, push_unless_empty }
-
-// Adding, multiplying and converting are all cases of mul_add.
-pub type Operation = mul_add(F64, F64) | divide(F64) | divide_into(F64) | sqrt | abs
-
-// Adding -0 changes nothing, where adding +0 would lose the sign of a product that's -0.
-pub fn Operation.multiply(factor: F64) -> Operation { :mul_add(factor, -0.0) }
-
-// Changes a value only by rounding it to the result's format.
-pub const conversion = Operation.multiply(1.0)
 
 // The constants are floats of the input's format. The result's format is that of the next step's
 // input, or of the limit.
 pub data Step { input: Format, operation: Operation }
-
-table Sign | factor: F64 {
-  negative | -1.0
-  positive | 1.0
-}
-
-type Slope = rising | falling | flat
 
 // The inputs whose rounded results are in the set.
 pub fn Step.preimage(self, take results: FloatSet) -> FloatSet {
@@ -148,48 +132,4 @@ fn Step.crossing(self, sign: Sign, slope: Slope, output: Format, rank: Int) -> I
 
   // An input that lands on the boundary has crossed it if the tie rounds the way that it's going.
   Int(@input.floor(size).first_past(or_equal: boundary.tie_rounds_up == is_rising))
-}
-
-fn Operation.slope(self, sign: Sign) -> Slope {
-  match self {
-    :mul_add(_, offset) if not offset.is_finite() => :flat
-    :mul_add(factor, _) => slope_of(sign.factor * factor)
-    :divide(divisor) => slope_of(sign.factor * divisor)
-    :divide_into(dividend) => slope_of(-sign.factor * dividend)
-    :sqrt => if sign is :positive { :rising } else { :flat }
-    :abs => :rising
-  }
-}
-
-fn slope_of(factor: F64) -> Slope {
-  if factor == 0.0 or not factor.is_finite() { return :flat }
-  if factor > 0.0 { :rising } else { :falling }
-}
-
-// For an operation that isn't flat, the size of the input whose exact result is the target. It's
-// zero or less if every input of this sign is past the target, and none if no input gets there.
-inline fn Operation.solve(self, sign: Sign, target: Dyadic) -> Dyadic? {
-  match self {
-    :mul_add(factor, offset) => target.plus(exact(-offset)).over(exact(sign.factor * factor))
-    :divide(divisor) => target.times(exact(sign.factor * divisor))
-    :divide_into(dividend) => {
-      // The quotient closes in on zero from one side, so it only meets targets on that side.
-      top = exact(sign.factor * dividend)
-      if top.significand.sign() == target.significand.sign() { top.over(target) } else { none }
-    }
-    :sqrt => if target.is_positive() { target.times(target) } else { dyadic.zero }
-    :abs => target
-  }
-}
-
-// The result for a zero or an infinity, or for any input if the operation is flat. That's a zero,
-// an infinity, a NaN or the offset, so nothing is rounded and F64 gives every format's answer.
-fn Operation.unrounded(self, input: F64) -> F64 {
-  match self {
-    :mul_add(factor, offset) => input.mul_add(factor, offset)
-    :divide(divisor) => input / divisor
-    :divide_into(dividend) => dividend / input
-    :sqrt => input.sqrt()
-    :abs => input.abs()
-  }
 }

@@ -1,7 +1,41 @@
 part of dyadic
 
+// A short number is on the same side of the quotient that `over` gives as of the true one.
+pub proof fn quotient_compares(quotient: Dyadic, top: Int, bottom: Int, short: Dyadic) {
+  require quotient.is_long(), short.is_short(), quotient.is_quotient(top, bottom)
+  claim have_same_sign(
+    short.value() - quotient.value(),
+    signed_by(bottom, short.value() * bottom - top * weight(0)),
+  )
+
+  compares_alike(
+    quotient,
+    short_bits,
+    signed_by(bottom, top) * weight(0),
+    signed_by(bottom, bottom),
+    short.significand,
+    short.exponent,
+  )
+}
+
+// A product of two is on the same side of the sum that `plus` gives as of the true one.
+pub proof fn sum_compares(sum: Dyadic, total: Int, a: Dyadic, b: Dyadic) {
+  spec product = a.value() * b.value()
+
+  require sum.is_sum(), a.is_short(), b.is_short(), sum.stands_for(total, 1, 2 * short_bits)
+
+  claim have_same_sign(product - sum.value() * weight(0), product - total * weight(0))
+
+  spec (significand, exponent) = (a.significand * b.significand, a.exponent + b.exponent)
+  weight_product(a.exponent, b.exponent)
+  prove product == significand * weight(exponent) * weight(0)
+  compares_alike(sum, 2 * short_bits, total, 1, significand, exponent)
+  scaling_keeps_order(significand * weight(exponent), sum.value(), weight(0))
+  scaling_keeps_order(significand * weight(exponent), total, weight(0))
+}
+
 // No number of so few bits lies between a rounded one and the fraction that it stands for.
-pub proof fn compares_alike(
+proof fn compares_alike(
   rounded: Dyadic,
   bits: Int,
   top: Int,

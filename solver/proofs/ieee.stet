@@ -206,3 +206,11 @@ pub proof fn value_of_negation(float: F64) {
       == if float.bits() < 1 << 63 { float.bits() + (1 << 63) } else { float.bits() - (1 << 63) }
   }
 }
+
+pub proof fn value_of_one() {
+  claim value_of(1.0) == :number(weight(0))
+
+  unfold value_of(1.0)
+  size_on_grid(:f64, 1022, 1 << 52)
+  weight_ratio(-52, 0)
+}
