@@ -195,8 +195,7 @@ inline fn first_integer_past(number: Dyadic, or_equal: Bool) -> i128 {
   proved require number.is_short(), number.significand != 0 or number == dyadic.zero
   claim lowest_point <= result <= highest_point + 1
   claim every point: Point {
-    (point >= result)
-      == (point * weight(0) > number.value() or (or_equal and point * weight(0) == number.value()))
+    (point >= result) == scale.is_past(point * weight(0), number.value(), or_equal)
   }
 
   top = number.top_exponent()

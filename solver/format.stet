@@ -8,7 +8,7 @@ part proofs/format
 
 import ./dyadic { Dyadic, Floor }
 import ./ieee { highest_rank, is_rank, value_of }
-import ./scale { have_same_sign, weight }
+import ./scale { have_same_sign, is_past, weight }
 
 pub table Format | exponent_bits: Int | fraction_bits: Int {
   f64            | 11                 | 52
@@ -94,6 +94,28 @@ pub inline fn Format.floor(self, number: Dyadic) -> Floor {
   steps = number.floor(unit)
   proof floor_on_grid(self, number.value(), top, unit, steps.count)
   steps.plus((unit - @subnormal_unit()) << @fraction_bits)
+}
+
+// The first rank that's above the number, or with `or_equal`, that isn't below it.
+pub inline fn Format.first_rank_past(self, number: Dyadic, or_equal: Bool) -> Int {
+  proved require number.is_long()
+  claim -highest_rank(self) <= result <= highest_rank(self)
+  claim every rank in -highest_rank(self)..highest_rank(self) {
+    (rank >= result) == is_past(ieee.signed_size(self, rank), number.value(), or_equal)
+  }
+
+  prove every magnitude in 0..highest_rank(self) {
+    have_same_sign(ieee.size(self, magnitude), magnitude)
+  } by {
+    ieee.sizes_are_in_order(self, 0, magnitude)
+  }
+
+  if number.is_positive() { return Int(@floor(number).first_past(or_equal)) }
+  if number.significand < 0 {
+    return -Int(@floor(number.negated()).first_past(not or_equal))
+  }
+
+  if or_equal { -1 } else { 1 }
 }
 
 // Where the numbers that round to this rank begin. A tie goes to the even magnitude. That one rule

@@ -34,6 +34,8 @@ pub table Sign | factor: F64 {
 
 pub type Slope = rising | falling | flat
 
+pub fn Operation.is_line(self) -> Bool { self is :mul_add(_, _) | :divide(_) }
+
 pub fn Operation.slope(self, sign: Sign) -> Slope {
   claim result == @true_slope(sign)
 
@@ -61,7 +63,7 @@ pub inline fn Operation.solve(self, sign: Sign, target: Dyadic) -> Dyadic? {
     root.is_long() and @has_root(sign, target.value(), root.value())
   }
 
-  claim if result is none { @never_meets(sign, target.value()) }
+  claim (result is none) == @never_meets(sign, target.value())
 
   proof kinds_of_constants(self)
   match self {

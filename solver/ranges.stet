@@ -85,6 +85,27 @@ fn append(edit ranges: List<Range>, range: Range) {
   }
 }
 
+// Adds a higher range to the first `kept`, writing over the next one unless it joins the last.
+// Returns how many there are then.
+pub inline fn append_in_place(edit ranges: [Range], kept: Size, range: Range) -> Size {
+  proved require kept < ranges.size, is_canonical(ranges[..kept])
+  proved require kept == 0 or ranges[kept - 1].last < range.first
+  claim kept <= result <= kept + 1, is_canonical(ranges[..result])
+  claim every later in kept + 1..ranges.size { ranges[later] == (old ranges)[later] }
+  claim every point: Point {
+    covers(ranges[..result], point)
+      == (covers((old ranges)[..kept], point) or range.first <= point <= range.last)
+  }
+
+  if kept > 0 and ranges[kept - 1].last + 1 == range.first {
+    ranges[kept - 1].last = range.last
+    kept
+  } else {
+    ranges[kept] = range
+    kept + 1
+  }
+}
+
 // The parts of the ranges that are inside the bounds.
 pub fn clipped(ranges: [Range], bounds: Range) -> List<Range> {
   claim every point: Point {

@@ -14,6 +14,10 @@ pub spec fn weight(exponent: Int) -> Int {
 
 pub spec fn have_same_sign(a: Int, b: Int) -> Bool { (a > 0) == (b > 0) and (a < 0) == (b < 0) }
 
+pub spec fn is_past(number: Int, limit: Int, or_equal: Bool) -> Bool {
+  number > limit or (or_equal and number == limit)
+}
+
 pub spec fn signed_by(sign: Int, number: Int) -> Int {
   if sign < 0 { -number } else { number }
 }

@@ -7,115 +7,266 @@
 // Most steps are straight lines, which rise or fall all the way from one infinity to the other.
 // Those are solved for both signs at once.
 
-import ./float_set { FloatSet }
+part proofs/step
+
+import ./dyadic { Dyadic }
+import ./float_set { FloatSet, are_ranks, lands_in, lands_in_any }
 import ./format { Format, mirrored }
-import ./operation { Operation, Sign, Slope }
-import ./ranges { Range, merged, push_unless_empty }
+import ./ieee { Unrounded, highest_rank, is_rank, reaches, value_of }
+import ./operation {
+  Operation, Sign, Slope, flat_gives_one_result, overshoot_decides, result_is_valid,
+}
+import ./ranges { Point, Range, covers, is_canonical, merged, push_unless_empty }
+import ./scale { is_past }
 
 // The constants are floats of the input's format. The result's format is that of the next step's
 // input, or of the limit.
 pub data Step { input: Format, operation: Operation }
 
-// The inputs whose rounded results are in the set.
+// The exact result for one of the input's floats.
+pub spec fn Step.applied(self, float: Int?) -> Unrounded {
+  opaque
+
+  @operation.applied(ieee.value(@input, float))
+}
+
+// The inputs are just those whose results round to one of the results.
+pub spec fn Step.inverts(self, inputs: FloatSet, results: FloatSet) -> Bool {
+  every float: Int? {
+    if ieee.is_float(@input, float) { inputs.includes(float) == results.catches(@applied(float)) }
+  }
+}
+
+// An offset has the type of the sum, and a conversion's is -0, which every format has.
+pub spec fn Step.can_round_to(self, output: Format) -> Bool {
+  ieee.holds(output, @operation.offset())
+}
+
 pub fn Step.preimage(self, take results: FloatSet) -> FloatSet {
+  claim result.format == @input
+  claim if @can_round_to(old results.format) { @inverts(result, old results) }
+
   slope = @operation.slope(:positive)
-  if slope is not :flat and @operation is :mul_add(_, _) | :divide(_) {
+  if slope is not :flat and @operation.is_line() {
     @invert_line(is_rising: slope is :rising, results)
   } else {
     @preimage_by_signs(results)
   }
 }
 
-// Each range comes from at most one, so this works in place. Only a NaN gives a NaN.
+// Only a NaN gives a NaN.
 fn Step.invert_line(self, is_rising: Bool, take results: FloatSet) -> FloatSet {
+  proved require @is_sloping_line(is_rising)
+  claim result.format == @input and @inverts(result, old results)
+
   (output, has_nan) = (results.format, results.has_nan)
   var ranks = results.into_ranks()
   if not is_rising { ranks.reverse() }
+  @invert_ranges(is_rising, output, edit ranks)
+  proof line_keeps_nan(self, is_rising)
+  FloatSet.new(@input, ranks, has_nan)
+}
+
+// Each range comes from at most one, so this works in place.
+inline fn Step.invert_ranges(self, is_rising: Bool, output: Format, edit ranks: List<Range>) {
+  spec targets = old ranks
+
+  proved require @is_sloping_line(is_rising),
+    are_ranks(output, ranks),
+    are_met_in_order(ranks, is_rising)
+  claim is_canonical(ranks), are_ranks(@input, ranks)
+  claim @are_sources(ranks, output, targets)
 
   var kept = 0
   for at in 0..ranks.size {
-    low = @line_crossing(is_rising, output, Int(ranks[at].first))
-    high = @line_crossing(is_rising, output, Int(ranks[at].last) + 1)
-    (first, end) = if is_rising { (low, high) } else { (high, low) }
-    if first == end { continue }
+    invariant 0 <= kept <= at and ranks.size == targets.size
+    invariant every later in at..ranks.size { ranks[later] == targets[later] }
+    invariant is_canonical(ranks[..kept]), are_ranks(@input, ranks[..kept])
+    invariant @are_sources(ranks[..kept], output, targets[..at])
 
-    // If no input lands in the gap before this range, it joins the one before.
-    if kept > 0 and ranks[kept - 1].last + 1 == first {
-      ranks[kept - 1].last = end - 1
-    } else {
-      ranks[kept] = Range { first, last: end - 1 }
-      kept += 1
+    spec before = ranks[..kept]
+    (first, end) = @line_source(is_rising, output, ranks[at])
+    proof source_comes_next(self, is_rising, before, output, targets, at, first, end)
+    if first < end {
+      kept = ranges.append_in_place(edit ranks, kept, Range { first, last: end - 1 })
     }
+
+    proof one_more_source(self, is_rising, before, ranks[..kept], output, targets, at, first, end)
   }
 
   ranks.truncate(kept)
-  FloatSet.new(@input, ranks, has_nan)
+}
+
+// The first rank whose result lands in the range, and the first after that whose result doesn't.
+inline fn Step.line_source(self, is_rising: Bool, output: Format, target: Range) -> (Int, Int) {
+  proved require @is_sloping_line(is_rising),
+    is_rank(output, target.first),
+    is_rank(output, target.last)
+  claim @is_source(is_rising, output, target, result.0, result.1)
+
+  low = @line_crossing(is_rising, output, Int(target.first))
+  high = @line_crossing(is_rising, output, Int(target.last) + 1)
+  if is_rising { (low, high) } else { (high, low) }
 }
 
 // The first rank whose rounded result has risen to the given rank, or has fallen below it. That's
 // one past infinity if no input gets there.
 inline fn Step.line_crossing(self, is_rising: Bool, output: Format, rank: Int) -> Int {
+  proved require @is_sloping_line(is_rising), rank >= -1 - highest_rank(output)
+  claim @crosses_at(is_rising, output, rank, result)
+
   if rank == output.lowest_rank() or rank > output.infinity() {
     return if is_rising == (rank < 0) { @input.lowest_rank() } else { @input.infinity() + 1 }
   }
 
   boundary = output.boundary_below(rank)
-  root = @operation.solve(:positive, boundary.value) else panic("a line meets every target")
-  or_equal = boundary.tie_rounds_up == is_rising
-  if root.is_positive() { return Int(@input.floor(root).first_past(or_equal)) }
-  if root.significand < 0 {
-    return -Int(@input.floor(root.negated()).first_past(not or_equal))
+  root = @operation.solve(:positive, boundary.value) else never  // A line meets every target.
+  proof root_splits_line(self, is_rising, output, rank, root.value())
+  if rank != 0 or root.significand != 0 {
+    return @input.first_rank_past(root, or_equal: boundary.tie_rounds_up == is_rising)
   }
 
-  // An offset is never a midpoint, so this is the boundary between the results -0 and +0. The two
-  // zero inputs may land on either side of it.
-  for zero_rank, zero in [-0.0, 0.0] {
-    if (@operation.unrounded(zero).bits() == 0) == is_rising { return zero_rank - 1 }
+  // This is the boundary between the results -0 and +0, and the two zero inputs may land on either
+  // side of it.
+  proof zeros_give_zeros(self, is_rising, output)
+  if @gives_plus_zero(-0.0) == is_rising {
+    -1
+  } else if @gives_plus_zero(0.0) == is_rising {
+    0
+  } else {
+    1
   }
+}
 
-  1
+inline fn Step.gives_plus_zero(self, zero: F64) -> Bool {
+  proved require value_of(zero) is :zero(_)
+  claim result == (@operation.applied(value_of(zero)) == :zero(false))
+
+  outcome = @operation.unrounded(zero)
+  proof ieee.kind_of(outcome)
+  outcome.bits() == 0
 }
 
 fn Step.preimage_by_signs(self, results: FloatSet) -> FloatSet {
+  claim result.format == @input
+  claim if @can_round_to(results.format) { @inverts(result, results) }
+
   var ranks = @magnitudes(:positive, results)
-  for range in @magnitudes(:negative, results) {
-    ranks.push(Range { first: mirrored(Int(range.last)), last: mirrored(Int(range.first)) })
-  }
+  push_mirrored(edit ranks, @magnitudes(:negative, results))
+  joined = merged(ranks)
+  proof ranges.within_by_points(joined, -1 - highest_rank(@input), highest_rank(@input))
 
   // Every operation turns a NaN into a NaN.
-  FloatSet.new(@input, merged(ranks), results.has_nan)
+  proof unfold @applied(none)
+  FloatSet.new(@input, joined, results.has_nan)
+}
+
+inline fn push_mirrored(edit ranks: List<Range>, magnitudes: [Range]) {
+  proved require ranges.is_within(magnitudes, 0, highest_rank(:f64))
+  claim every rank: Point {
+    covers(ranks, rank) == (covers(old ranks, rank) or (rank < 0 and covers(magnitudes, -1 - rank)))
+  }
+
+  for at, range in magnitudes {
+    invariant every rank: Point {
+      covers(ranks, rank)
+        == (covers(old ranks, rank) or (rank < 0 and covers(magnitudes[..at], -1 - rank)))
+    }
+
+    ranks.push(Range { first: mirrored(Int(range.last)), last: mirrored(Int(range.first)) })
+  }
 }
 
 // The magnitudes of the inputs of one sign whose rounded results are in the set.
 fn Step.magnitudes(self, sign: Sign, results: FloatSet) -> List<Range> {
-  infinity = @input.infinity()
-  var found = List<Range>()
-  if results.has(@operation.unrounded(sign.factor * 0.0)) {
-    found.push(Range { first: 0, last: 0 })
+  claim ranges.is_within(result, 0, highest_rank(@input))
+  claim if @can_round_to(results.format) {
+    every magnitude in 0..highest_rank(@input) + 1 {
+      covers(result, magnitude) == results.catches(@applied(rank_of(sign, magnitude)))
+    }
   }
+
+  infinity = @input.infinity()
+  proof results_at_the_ends(self, sign)
+  var found = List<Range>()
+  if @sends_into(sign.factor * 0.0, results) { found.push(Range { first: 0, last: 0 }) }
 
   slope = @operation.slope(sign)
   if slope is not :flat {
-    for range in results.ranks {
-      low = @crossing(sign, slope, results.format, Int(range.first))
-      high = @crossing(sign, slope, results.format, Int(range.last) + 1)
-      (first, end) = if slope is :rising { (low, high) } else { (high, low) }
-      push_unless_empty(edit found, first, end - 1)
-    }
-  } else if results.has(@operation.unrounded(sign.factor)) {
-    found.push(Range { first: 1, last: infinity - 1 })
+    @push_sources(sign, slope, results, edit found)
+  } else {
+    proof results_are_flat(self, sign)
+    if @sends_into(sign.factor, results) { found.push(Range { first: 1, last: infinity - 1 }) }
   }
 
-  if results.has(@operation.unrounded(sign.factor * F64.infinity())) {
+  if @sends_into(sign.factor * F64.infinity(), results) {
     found.push(Range { first: infinity, last: infinity })
   }
 
   found
 }
 
+inline fn Step.sends_into(self, input: F64, results: FloatSet) -> Bool {
+  proved require @operation.is_special(input)
+  claim if @can_round_to(results.format) {
+    result == results.catches(@operation.applied(value_of(input)))
+  }
+
+  outcome = @operation.unrounded(input)
+  proof ieee.holds_special_values(results.format, outcome)
+  results.has(outcome)
+}
+
+// Adds the magnitudes between zero and infinity whose results are in the set.
+inline fn Step.push_sources(
+  self,
+  sign: Sign,
+  slope: Slope,
+  results: FloatSet,
+  edit found: List<Range>,
+) {
+  proved require slope == @operation.true_slope(sign), slope is not :flat
+  proved require ranges.is_within(found, 0, highest_rank(@input))
+  claim ranges.is_within(found, 0, highest_rank(@input))
+  claim every magnitude: Point {
+    covers(found, magnitude)
+      == (covers(old found, magnitude)
+        or (0 < magnitude < highest_rank(@input)
+          and results.catches(@applied(rank_of(sign, magnitude)))))
+  }
+
+  proof slope_gives_numbers(self, sign)
+  for at, range in results.ranks {
+    invariant ranges.is_within(found, 0, highest_rank(@input))
+    invariant every magnitude: Point {
+      covers(found, magnitude)
+        == (covers(old found, magnitude)
+          or (0 < magnitude < highest_rank(@input)
+            and lands_in_any(
+              results.format,
+              results.ranks[..at],
+              @applied(rank_of(sign, magnitude)),
+            )))
+    }
+
+    low = @crossing(sign, slope, results.format, Int(range.first))
+    high = @crossing(sign, slope, results.format, Int(range.last) + 1)
+    (first, end) = if slope is :rising { (low, high) } else { (high, low) }
+    push_unless_empty(edit found, first, end - 1)
+  }
+}
+
 // The first magnitude above zero whose rounded result has risen to the rank, or has fallen below
 // it. That's infinity's magnitude if no finite input gets there.
 fn Step.crossing(self, sign: Sign, slope: Slope, output: Format, rank: Int) -> Int {
+  proved require slope == @operation.true_slope(sign), slope is not :flat
+  proved require rank >= -1 - highest_rank(output)
+  claim 1 <= result <= highest_rank(@input)
+  claim every magnitude in 1..highest_rank(@input) {
+    (magnitude >= result)
+      == (reaches(output, @applied(rank_of(sign, magnitude)), rank) == (slope is :rising))
+  }
+
   is_rising = slope is :rising
   (at_once, not_at_all) = (1, @input.infinity())
   if rank == output.lowest_rank() {
@@ -127,7 +278,12 @@ fn Step.crossing(self, sign: Sign, slope: Slope, output: Format, rank: Int) -> I
   }
 
   boundary = output.boundary_below(rank)
-  size = @operation.solve(sign, boundary.value) else return not_at_all
+  size = @operation.solve(sign, boundary.value) else {
+    proof never_crosses(self, sign, output, rank)
+    return not_at_all
+  }
+
+  proof root_splits_magnitudes(self, sign, output, rank, size.value())
   if not size.is_positive() { return at_once }
 
   // An input that lands on the boundary has crossed it if the tie rounds the way that it's going.

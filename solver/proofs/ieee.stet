@@ -207,10 +207,12 @@ pub proof fn value_of_negation(float: F64) {
   }
 }
 
-pub proof fn value_of_one() {
-  claim value_of(1.0) == :number(weight(0))
+pub proof fn holds_special_values(format: Format, float: F64) {
+  claim value_of(float) is :number(_) or holds(format, float)
 
-  unfold value_of(1.0)
-  size_on_grid(:f64, 1022, 1 << 52)
-  weight_ratio(-52, 0)
+  kind_of(float)
+  spec unsigned = if value_of(float) is :zero(_) { 0 } else { highest_rank(format) }
+  spec rank = if value_of(float).is_negative() { -1 - unsigned } else { unsigned }
+  prove value_of(float) is :nan | :number(_)
+    or (is_rank(format, rank) and value(format, rank) == value_of(float))
 }

@@ -61,6 +61,38 @@ pub spec fn Operation.is_special(self, input: F64) -> Bool {
     or (input == -1.0 and @true_slope(:negative) is :flat)
 }
 
+pub proof fn overshoot_decides(operation: Operation, sign: Sign, target: Int, size: Int) {
+  spec exact = operation.applied(:number(sign.applied(size)))
+  spec overshoot = operation.overshoot(sign, target, size)
+  spec slope = operation.true_slope(sign)
+
+  require slope is not :flat, size > 0 or operation.is_line()
+
+  claim exact is :fraction(_, _) | :square_root(_)
+  claim if operation.never_meets(sign, target) {
+    have_same_sign(exact.compared_to(target), if slope is :rising { -1 } else { 1 })
+  } else {
+    have_same_sign(exact.compared_to(target), if slope is :rising { overshoot } else { -overshoot })
+  }
+
+  cases operation, sign
+}
+
+pub proof fn flat_gives_one_result(operation: Operation, sign: Sign, size: Int) {
+  require operation.true_slope(sign) is :flat, size > 0
+  claim operation.applied(:number(sign.applied(size))) == operation.applied(value_of(sign.factor))
+
+  kinds_of_constants(operation)
+  kind_of(sign.factor)
+}
+
+pub proof fn result_is_valid(operation: Operation, x: Value) {
+  require x != :number(0)
+  claim operation.applied(x).is_valid()
+
+  kinds_of_constants(operation)
+}
+
 proof fn kinds_of_constants(operation: Operation) {
   claim match operation {
     :mul_add(factor, offset) => is_classed(factor) and is_classed(offset)

@@ -1,0 +1,274 @@
+part of step
+
+spec fn rank_of(sign: Sign, magnitude: Int) -> Int {
+  if sign is :negative { -1 - magnitude } else { magnitude }
+}
+
+spec fn Step.is_sloping_line(self, is_rising: Bool) -> Bool {
+  @operation.is_line()
+    and @operation.true_slope(:positive) == if is_rising { :rising } else { :falling }
+}
+
+// From the input `crossing` on, a line's results have risen to the rank, or have fallen below it.
+spec fn Step.crosses_at(self, is_rising: Bool, output: Format, rank: Int, crossing: Int) -> Bool {
+  -1 - highest_rank(@input) <= crossing <= highest_rank(@input) + 1 and every input: Int {
+    if is_rank(@input, input) {
+      (input >= crossing) == (reaches(output, @applied(input), rank) == is_rising)
+    }
+  }
+}
+
+// A line's results enter the target at the input `first`, and leave it at `end`.
+spec fn Step.is_source(
+  self,
+  is_rising: Bool,
+  output: Format,
+  target: Range,
+  first: Int,
+  end: Int,
+) -> Bool {
+  @crosses_at(is_rising, output, target.first, if is_rising { first } else { end })
+    and @crosses_at(is_rising, output, target.last + 1, if is_rising { end } else { first })
+}
+
+spec fn Step.are_sources(self, sources: [Range], output: Format, targets: [Range]) -> Bool {
+  every input: Point {
+    covers(sources, input)
+      == (is_rank(@input, input) and lands_in_any(output, targets, @applied(Int(input))))
+  }
+}
+
+spec fn are_met_in_order(targets: [Range], is_rising: Bool) -> Bool {
+  every j in 0..targets.size {
+    every i in 0..j {
+      if is_rising {
+        targets[i].last < targets[j].first
+      } else {
+        targets[j].last < targets[i].first
+      }
+    }
+  }
+}
+
+pub proof fn gives_a_valid_result(step: Step, float: Int?) {
+  require ieee.is_float(step.input, float)
+  claim step.applied(float).is_valid()
+
+  unfold step.applied(float)
+  ieee.sizes_are_in_order(step.input, 0, ieee.magnitude(float else 0))
+  result_is_valid(step.operation, ieee.value(step.input, float))
+}
+
+// The last input so far lands in an earlier target, and so hasn't got as far as this one.
+proof fn source_comes_next(
+  step: Step,
+  is_rising: Bool,
+  sources: [Range],
+  output: Format,
+  targets: [Range],
+  at: Int,
+  first: Int,
+  end: Int,
+) {
+  require 0 <= at < targets.size, are_met_in_order(targets, is_rising)
+  require step.are_sources(sources, output, targets[..at]),
+    step.is_source(is_rising, output, targets[at], first, end)
+  claim sources.size == 0 or sources[sources.size - 1].last < first
+
+  if sources.size > 0 {
+    spec last = sources[sources.size - 1].last
+    prove covers(sources, last)
+    prove is_rank(step.input, last)
+    spec exact = step.applied(Int(last))
+    gives_a_valid_result(step, Int(last))
+    prove every earlier in 0..at {
+      if lands_in(output, targets[earlier], exact) { last < first }
+    } by {
+      if is_rising {
+        ieee.reaches_lower(output, exact, targets[earlier].last + 1, targets[at].first)
+      } else {
+        ieee.reaches_lower(output, exact, targets[at].last + 1, targets[earlier].first)
+      }
+    }
+  }
+}
+
+proof fn one_more_source(
+  step: Step,
+  is_rising: Bool,
+  before: [Range],
+  after: [Range],
+  output: Format,
+  targets: [Range],
+  at: Int,
+  first: Int,
+  end: Int,
+) {
+  require 0 <= at < targets.size
+  require step.are_sources(before, output, targets[..at]),
+    step.is_source(is_rising, output, targets[at], first, end)
+  require every input: Point {
+    covers(after, input) == (covers(before, input) or first <= input < end)
+  }
+
+  claim step.are_sources(after, output, targets[..at + 1]), are_ranks(step.input, after)
+
+  ranges.within_by_points(after, -1 - highest_rank(step.input), highest_rank(step.input))
+}
+
+proof fn line_keeps_nan(step: Step, is_rising: Bool) {
+  require step.is_sloping_line(is_rising)
+  claim every float: Int? { (step.applied(float) is :nan) == (float is none) } by {
+    unfold step.applied(float)
+  }
+}
+
+// Every finite float is short, so it can be compared with a root.
+proof fn compares_with_root(step: Step, sign: Sign, target: Int, root: Int, rank: Int) {
+  spec size = ieee.signed_size(step.input, rank)
+
+  require step.operation.has_root(sign, target, root),
+    ieee.magnitude(rank) < highest_rank(step.input)
+
+  claim scale.have_same_sign(size - root, step.operation.overshoot(sign, target, size))
+
+  spec magnitude = ieee.magnitude(rank)
+  ieee.size_in_parts(step.input, magnitude)
+  spec short = Dyadic {
+    significand: scale.signed_by(rank, ieee.significand_of(step.input, magnitude)),
+    exponent: ieee.exponent_of(step.input, magnitude),
+  }
+
+  prove short.is_short() and short.value() == size
+}
+
+// Whether an input that lands just on the boundary below a rank has crossed it.
+spec fn tie_crosses(rank: Int, is_rising: Bool) -> Bool {
+  (ieee.magnitude(rank) % 2 == 0) == is_rising
+}
+
+proof fn root_splits_line(step: Step, is_rising: Bool, output: Format, rank: Int, root: Int) {
+  spec target = ieee.midpoint_below(output, rank)
+
+  require step.is_sloping_line(is_rising), -highest_rank(output) <= rank <= highest_rank(output)
+  require step.operation.has_root(:positive, target, root)
+
+  claim every input: Int {
+    if is_rank(step.input, input) and (rank != 0 or root != 0 or ieee.magnitude(input) != 0) {
+      (reaches(output, step.applied(input), rank) == is_rising)
+        == if ieee.magnitude(input) == highest_rank(step.input) or (rank == 0 and root == 0) {
+          input > 0
+        } else {
+          is_past(ieee.signed_size(step.input, input), root, tie_crosses(rank, is_rising))
+        }
+    }
+  } by {
+    unfold step.applied(input)
+    ieee.midpoint_splits(output, rank, 0)
+    ieee.sizes_are_in_order(step.input, 0, ieee.magnitude(input))
+    if ieee.magnitude(input) < highest_rank(step.input) {
+      compares_with_root(step, :positive, target, root, input)
+      overshoot_decides(step.operation, :positive, target, ieee.signed_size(step.input, input))
+    }
+  }
+}
+
+// A line through the origin sends the zeros to zeros, and doesn't go the wrong way between them.
+proof fn zeros_give_zeros(step: Step, is_rising: Bool, output: Format) {
+  require step.is_sloping_line(is_rising),
+    step.operation.has_root(:positive, ieee.midpoint_below(output, 0), 0)
+  claim value_of(-0.0) == :zero(true), step.applied(-1) == step.operation.applied(:zero(true))
+  claim value_of(0.0) == :zero(false), step.applied(0) == step.operation.applied(:zero(false))
+  claim step.applied(-1) is :zero(_), step.applied(0) is :zero(_)
+  claim step.applied(-1) == :zero(is_rising) or step.applied(0) == :zero(not is_rising)
+
+  ieee.kind_of(0.0)
+  ieee.kind_of(-0.0)
+  unfold step.applied(-1)
+  unfold step.applied(0)
+  ieee.midpoint_splits(output, 0, 0)
+  ieee.sizes_at_the_ends(step.input)
+  compares_with_root(step, :positive, 0, 0, 0)
+}
+
+proof fn root_splits_magnitudes(step: Step, sign: Sign, output: Format, rank: Int, root: Int) {
+  spec target = ieee.midpoint_below(output, rank)
+  spec is_rising = step.operation.true_slope(sign) is :rising
+
+  require step.operation.true_slope(sign) is not :flat,
+    -highest_rank(output) <= rank <= highest_rank(output)
+  require step.operation.has_root(sign, target, root), not step.operation.never_meets(sign, target)
+
+  claim every magnitude in 1..highest_rank(step.input) {
+    ieee.size(step.input, magnitude) > 0
+      and (reaches(output, step.applied(rank_of(sign, magnitude)), rank) == is_rising)
+        == is_past(ieee.size(step.input, magnitude), root, tie_crosses(rank, is_rising))
+  } by {
+    result_for_size(step, sign, magnitude)
+    compares_with_root(step, sign, target, root, magnitude)
+    overshoot_decides(step.operation, sign, target, ieee.size(step.input, magnitude))
+  }
+}
+
+proof fn never_crosses(step: Step, sign: Sign, output: Format, rank: Int) {
+  spec target = ieee.midpoint_below(output, rank)
+  spec slope = step.operation.true_slope(sign)
+
+  require slope is not :flat, -highest_rank(output) <= rank <= highest_rank(output)
+  require step.operation.never_meets(sign, target)
+
+  claim every magnitude in 1..highest_rank(step.input) {
+    reaches(output, step.applied(rank_of(sign, magnitude)), rank) == (slope is :falling)
+  } by {
+    result_for_size(step, sign, magnitude)
+    overshoot_decides(step.operation, sign, target, ieee.size(step.input, magnitude))
+  }
+}
+
+proof fn slope_gives_numbers(step: Step, sign: Sign) {
+  require step.operation.true_slope(sign) is not :flat
+  claim every magnitude in 1..highest_rank(step.input) {
+    step.applied(rank_of(sign, magnitude)) is not :nan
+  } by {
+    result_for_size(step, sign, magnitude)
+    overshoot_decides(step.operation, sign, 0, ieee.size(step.input, magnitude))
+  }
+}
+
+proof fn results_are_flat(step: Step, sign: Sign) {
+  require step.operation.true_slope(sign) is :flat
+  claim step.operation.is_special(sign.factor)
+  claim every magnitude in 1..highest_rank(step.input) {
+    step.applied(rank_of(sign, magnitude)) == step.operation.applied(value_of(sign.factor))
+  } by {
+    result_for_size(step, sign, magnitude)
+    flat_gives_one_result(step.operation, sign, ieee.size(step.input, magnitude))
+  }
+}
+
+proof fn result_for_size(step: Step, sign: Sign, magnitude: Int) {
+  spec size = ieee.size(step.input, magnitude)
+
+  require 0 < magnitude < highest_rank(step.input)
+
+  claim size > 0,
+    step.applied(rank_of(sign, magnitude)) == step.operation.applied(:number(sign.applied(size)))
+
+  unfold step.applied(rank_of(sign, magnitude))
+  ieee.sizes_are_in_order(step.input, 0, magnitude)
+}
+
+proof fn results_at_the_ends(step: Step, sign: Sign) {
+  spec zero = value_of(sign.factor * 0.0)
+  spec infinity = value_of(sign.factor * F64.infinity())
+
+  claim zero is :zero(_), step.applied(rank_of(sign, 0)) == step.operation.applied(zero)
+  claim infinity is :infinite(_),
+    step.applied(rank_of(sign, highest_rank(step.input))) == step.operation.applied(infinity)
+
+  ieee.kind_of(sign.factor * 0.0)
+  ieee.kind_of(sign.factor * F64.infinity())
+  prove zero == :zero(sign is :negative) and infinity == :infinite(sign is :negative)
+  unfold step.applied(rank_of(sign, 0))
+  unfold step.applied(rank_of(sign, highest_rank(step.input)))
+}
