@@ -8,12 +8,14 @@
 pub module
 
 import half { BF16, F16 }
-import ./numbers
+import ./numbers { Integer }
 import ./passing as answers
 import ./solver/float_set { FloatSet, Relations }
+import ./solver/format { Format }
+import ./solver/ieee { relation, value_of }
 import ./solver/operation { Operation, conversion }
 import ./solver/ranges
-import ./solver/step { Step }
+import ./solver/step { Step, format_after, work_backward }
 
 // The types of raw reading: u8, i8, u16, i16, u32, i32, u64, Int, F64, F32, F16 and BF16.
 pub trait Raw = numbers.Raw
@@ -39,6 +41,50 @@ pub type Test<F: IeeeFloat> =
 // The steps that turn a raw reading of type R into a float of type F. Each rounds its result to the
 // nearest float, with ties to even. In the comments below, x is the chain's value so far.
 pub type Chain<R: Raw, F: IeeeFloat> { steps: List<Step> }
+  claim if R.float_format is some(format) { format_after(@steps, 0, F.format) == format }
+
+// The floats are what the chain computes from the reading with this code, one step after another.
+internal spec fn Chain.is_run(self, code: Point, floats: [Int?]) -> Bool {
+  first = format_after(@steps, 0, F.format)
+  R.Code.values.first <= code <= R.Code.values.last
+    and step.is_run(@steps, F.format, floats)
+    and if R.float_format is none {
+      ieee.rounds_to(first, ieee.integer(code), floats[0])
+    } else {
+      floats[0] == ieee.from_bits(first, code)
+    }
+}
+
+// The offsets and the limit are still floats of their own formats after they've been widened to
+// F64. That's always so, but the prover doesn't know how a subnormal is widened.
+spec fn Chain.is_widened_exactly(self, test: Test<F>) -> Bool {
+  step.offsets_fit(@steps, F.format) and ieee.holds(F.format, test.limit())
+}
+
+spec fn Test.limit(self) -> F64 {
+  match self {
+    :less(limit)
+      | :at_most(limit)
+      | :greater(limit)
+      | :at_least(limit)
+      | :equal(limit)
+      | :not_equal(limit) => limit.as_f64()
+    :is_nan => 0.0
+  }
+}
+
+spec fn Test.passes(self, x: ieee.Value) -> Bool {
+  order = relation(x, value_of(@limit()))
+  match self {
+    :less(_) => order is :less
+    :at_most(_) => order is :less | :equal
+    :greater(_) => order is :greater
+    :at_least(_) => order is :greater | :equal
+    :equal(_) => order is :equal
+    :not_equal(_) => order is not :equal
+    :is_nan => x is :nan
+  }
+}
 
 // Starts a chain by converting the reading to F, which rounds it if F can't hold it.
 pub fn Chain.new() -> Chain<R, F> {
@@ -101,9 +147,28 @@ pub fn Chain.to_bf16(take self) -> Chain<R, BF16> { @then(conversion) }
 
 // Finds every raw value for which running the chain would pass the test.
 pub fn Chain.passing(self, test: Test<F>) -> Passing<R> {
-  var floats = test.accepted()
-  for step in reverse @steps { floats = step.preimage(floats) }
-  Passing<R>.within(if R.float_format is none { floats.integers() } else { floats.bit_patterns() })
+  // A reading is inside the ranges exactly when running the chain on it passes the test.
+  claim every code: Point, floats: List<Int?> {
+    if @is_widened_exactly(test) and @is_run(code, floats) {
+      ranges.covers(result.ranges, code) == test.passes(ieee.value(F.format, floats[@steps.size]))
+    }
+  }
+
+  inputs = work_backward(@steps, test.accepted())
+  prove every code: Point, floats: List<Int?> {
+    if @is_run(code, floats) {
+      ieee.is_float(F.format, floats[@steps.size])
+        and (R.float_format is not none
+          or inputs.catches(ieee.integer(code)) == inputs.includes(floats[0]))
+    }
+  } by {
+    step.a_run_has_floats(@steps, F.format, floats, @steps.size)
+    if R.float_format is none {
+      float_set.catches_what_it_includes(inputs, ieee.integer(code), floats[0])
+    }
+  }
+
+  Passing<R>.within(if R.float_format is none { inputs.integers() } else { inputs.bit_patterns() })
 }
 
 // Adds a step whose result is rounded to Next.
@@ -114,6 +179,14 @@ fn Chain.then<R, F, Next: IeeeFloat>(take self, operation: Operation) -> Chain<R
 }
 
 fn Test.accepted(self) -> FloatSet {
+  claim result.format == F.format
+  claim every float: Int? {
+    if ieee.is_float(F.format, float) and ieee.holds(F.format, @limit()) {
+      result.includes(float) == @passes(ieee.value(F.format, float))
+    }
+  }
+
+  proof ieee.kind_of(0.0)
   (limit, relations) = match self {
     :less(value) => (value.as_f64(), Relations { less: true })
     :at_most(value) => (value.as_f64(), Relations { less: true, equal: true })

@@ -4,6 +4,7 @@
 import half { BF16, F16 }
 import ./numbers { Integer, Raw }
 import ./passing { Passing }
+import ./preimage { Chain, IeeeFloat }
 import ./solver/ranges { Range }
 
 // No reading both passes and fails a test, and none does neither.
@@ -31,6 +32,39 @@ pub fn splits_f64(ranges: [Range], raw: F64) -> Bool { is_split(ranges, raw) }
 pub fn splits_f32(ranges: [Range], raw: F32) -> Bool { is_split(ranges, raw) }
 pub fn splits_f16(ranges: [Range], raw: F16) -> Bool { is_split(ranges, raw) }
 pub fn splits_bf16(ranges: [Range], raw: BF16) -> Bool { is_split(ranges, raw) }
+
+fn solve_each_conversion<R: Raw, F: IeeeFloat>() -> List<Passing<R>> {
+  chain = Chain<R, F>.new()
+  [
+    chain.to_f64().passing(:is_nan),
+    chain.to_f32().passing(:is_nan),
+    chain.to_f16().passing(:is_nan),
+    chain.to_bf16().passing(:is_nan),
+  ]
+}
+
+fn solve_in_each_format<R: Raw>() {
+  _ = solve_each_conversion<R, F64>()
+  _ = solve_each_conversion<R, F32>()
+  _ = solve_each_conversion<R, F16>()
+  _ = solve_each_conversion<R, BF16>()
+}
+
+// This has `Chain.passing`'s claim proved for every raw type with every float type.
+pub fn solve_for_each_raw_type() {
+  solve_in_each_format<u8>()
+  solve_in_each_format<i8>()
+  solve_in_each_format<u16>()
+  solve_in_each_format<i16>()
+  solve_in_each_format<u32>()
+  solve_in_each_format<i32>()
+  solve_in_each_format<u64>()
+  solve_in_each_format<Int>()
+  solve_in_each_format<F64>()
+  solve_in_each_format<F32>()
+  solve_in_each_format<F16>()
+  solve_in_each_format<BF16>()
+}
 
 pub proof fn an_integer_is_its_own_code() {
   claim every raw: u8 { raw.code().as_point() == raw }

@@ -31,7 +31,7 @@ pub spec fn Step.applied(self, float: Int?) -> Unrounded {
 }
 
 // The inputs are just those whose results round to one of the results.
-pub spec fn Step.inverts(self, inputs: FloatSet, results: FloatSet) -> Bool {
+spec fn Step.inverts(self, inputs: FloatSet, results: FloatSet) -> Bool {
   every float: Int? {
     if ieee.is_float(@input, float) { inputs.includes(float) == results.catches(@applied(float)) }
   }
@@ -42,7 +42,53 @@ pub spec fn Step.can_round_to(self, output: Format) -> Bool {
   ieee.holds(output, @operation.offset())
 }
 
-pub fn Step.preimage(self, take results: FloatSet) -> FloatSet {
+// The format of the value after this many steps.
+pub spec fn format_after(steps: [Step], count: Int, last: Format) -> Format {
+  if 0 <= count < steps.size { steps[count].input } else { last }
+}
+
+// The floats are the first step's input, and then each step's result, rounded as IEEE 754 says.
+pub spec fn is_run(steps: [Step], last: Format, floats: [Int?]) -> Bool {
+  floats.size == steps.size + 1
+    and ieee.is_float(format_after(steps, 0, last), floats[0])
+    and every at, step in steps {
+      ieee.rounds_to(format_after(steps, at + 1, last), step.applied(floats[at]), floats[at + 1])
+    }
+}
+
+pub spec fn offsets_fit(steps: [Step], last: Format) -> Bool {
+  every at, step in steps { step.can_round_to(format_after(steps, at + 1, last)) }
+}
+
+// The inputs for which running all the steps gives one of the results.
+pub fn work_backward(steps: [Step], take results: FloatSet) -> FloatSet {
+  spec wanted = old results
+
+  claim result.format == format_after(steps, 0, wanted.format)
+  claim every floats: List<Int?> {
+    if offsets_fit(steps, wanted.format) and is_run(steps, wanted.format, floats) {
+      result.includes(floats[0]) == wanted.includes(floats[steps.size])
+    }
+  }
+
+  var set = results
+  for at, step in reverse steps {
+    invariant set.format == format_after(steps, at, wanted.format)
+    invariant every floats: List<Int?> {
+      if offsets_fit(steps, wanted.format) and is_run(steps, wanted.format, floats) {
+        set.includes(floats[at]) == wanted.includes(floats[steps.size])
+      }
+    }
+
+    spec later = set
+    set = step.preimage(set)
+    proof steps_back(steps, wanted.format, at, set, later)
+  }
+
+  set
+}
+
+fn Step.preimage(self, take results: FloatSet) -> FloatSet {
   claim result.format == @input
   claim if @can_round_to(old results.format) { @inverts(result, old results) }
 

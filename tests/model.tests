@@ -4,12 +4,13 @@
 
 import half { BF16, F16 }
 import random
+import /preimage { Chain }
 import /numbers { IeeeFloat }
 import /solver/format { Format }
 import /solver/ieee { Relation, Unrounded, rounds_to, value_of }
 import /solver/ranges { Point }
 import ./plain { Operator, Precision, Value }
-import ./programs { any_program, extremes, one_of }
+import ./programs { any_program, extended, extremes, one_of }
 
 table format_of(precision: Precision) -> Format {
   :f64  => :f64
@@ -87,6 +88,31 @@ fn related(x: F64, y: F64) -> Relation {
   if x == y { :equal } else { :unordered }
 }
 
+// `Chain.passing`'s claim would say nothing if `is_run` refused what real code computes.
+fn run_on_integer(raw: i32, operator: Operator, a: F32, b: F32) -> F64 {
+  spec chain = extended(Chain<i32, F32>.new(), operator, a, b).to_f16()
+
+  tested claim chain.is_run(raw, [
+    float_of(:f32, F32(raw)),
+    float_of(:f32, result),
+    float_of(:f16, result),
+  ])
+
+  computed(:f32, operator, F32(raw), a, b)
+}
+
+fn run_on_float(raw: F32, operator: Operator, a: F64, b: F64) -> F64 {
+  spec chain = extended(Chain<F32, F64>.new(), operator, a, b)
+
+  tested claim chain.is_run(raw.bits(), [
+    float_of(:f32, raw),
+    float_of(:f64, raw),
+    float_of(:f64, result),
+  ])
+
+  computed(:f64, operator, raw, a, b)
+}
+
 const landmarks = (extremes.list() + [1.0]).flat_map(size => [size, -size])
 
 test "the model agrees with real floats on zeros, infinities and NaN" {
@@ -123,5 +149,12 @@ test "the model agrees with real floats along generated chains" (seed: u64) {
       value = value.after(step)
       expect checked.bits() == widened(value.precision, value.number).bits()
     }
+  }
+}
+
+test "what real code computes is a run of its chain" (raw: i32, a: F32, b: F32) {
+  for operator in Operator.all {
+    _ = run_on_integer(raw, operator, a, b)
+    _ = run_on_float(F32.from_bits(u32.wrap(raw)), operator, a, b)
   }
 }

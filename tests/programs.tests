@@ -124,7 +124,7 @@ fn finish<R: Raw, F: IeeeFloat + Constant>(
   }
 }
 
-fn extended<R: Raw, F: IeeeFloat>(
+pub fn extended<R: Raw, F: IeeeFloat>(
   chain: Chain<R, F>,
   operator: Operator,
   a: F,

@@ -50,13 +50,39 @@ spec fn are_met_in_order(targets: [Range], is_rising: Bool) -> Bool {
   }
 }
 
-pub proof fn gives_a_valid_result(step: Step, float: Int?) {
+proof fn gives_a_valid_result(step: Step, float: Int?) {
   require ieee.is_float(step.input, float)
   claim step.applied(float).is_valid()
 
   unfold step.applied(float)
   ieee.sizes_are_in_order(step.input, 0, ieee.magnitude(float else 0))
   result_is_valid(step.operation, ieee.value(step.input, float))
+}
+
+pub proof fn a_run_has_floats(steps: [Step], last: Format, floats: [Int?], at: Int) {
+  require is_run(steps, last, floats), 0 <= at <= steps.size
+  claim ieee.is_float(format_after(steps, at, last), floats[at])
+
+  prove at == 0
+    or ieee.rounds_to(
+      format_after(steps, at, last),
+      steps[at - 1].applied(floats[at - 1]),
+      floats[at],
+    )
+}
+
+proof fn steps_back(steps: [Step], last: Format, at: Int, inputs: FloatSet, results: FloatSet) {
+  require 0 <= at < steps.size, results.format == format_after(steps, at + 1, last)
+  require if steps[at].can_round_to(results.format) { steps[at].inverts(inputs, results) }
+  claim every floats: List<Int?> {
+    if offsets_fit(steps, last) and is_run(steps, last, floats) {
+      inputs.includes(floats[at]) == results.includes(floats[at + 1])
+    }
+  } by {
+    a_run_has_floats(steps, last, floats, at)
+    gives_a_valid_result(steps[at], floats[at])
+    float_set.catches_what_it_includes(results, steps[at].applied(floats[at]), floats[at + 1])
+  }
 }
 
 // The last input so far lands in an earlier target, and so hasn't got as far as this one.
