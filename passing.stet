@@ -39,6 +39,8 @@ pub fn Passing.has(self, raw: R) -> Bool {
 
 // The positions of the readings that pass.
 pub fn Passing.screen(self, raws: [R]) -> BitSet {
+  claim never panics
+  claim terminates
   claim every at: Int { result.has(at) == (0 <= at < raws.size and @has(raws[at])) }
 
   prove every at, raw in raws { screening.verdicts_of(@ranges, raws)[at] == @has(raw) }
@@ -47,6 +49,8 @@ pub fn Passing.screen(self, raws: [R]) -> BitSet {
 
 // How many of the readings pass.
 pub fn Passing.count(self, raws: [R]) -> Size {
+  claim never panics
+  claim terminates
   claim result == raws.count(raw => @has(raw))
 
   prove every at, raw in raws { screening.verdicts_of(@ranges, raws)[at] == @has(raw) }
@@ -55,6 +59,8 @@ pub fn Passing.count(self, raws: [R]) -> Size {
 
 // Whether nothing can pass.
 pub fn Passing.is_empty(self) -> Bool {
+  claim never panics
+  claim terminates
   claim result == every point: Point { not covers(@ranges, point) }
 
   prove if @ranges.size > 0 { covers(@ranges, @ranges[0].first) }
@@ -63,6 +69,8 @@ pub fn Passing.is_empty(self) -> Bool {
 
 // The readings that pass either test.
 pub fn Passing.union(self, other: Passing<R>) -> Passing<R> {
+  claim never panics
+  claim terminates
   claim every raw: R { result.has(raw) == (@has(raw) or other.has(raw)) }
 
   Passing<R>.within(@ranges + other.ranges)
@@ -70,6 +78,8 @@ pub fn Passing.union(self, other: Passing<R>) -> Passing<R> {
 
 // The readings that pass both tests, such as a lower limit and an upper one.
 pub fn Passing.intersection(self, other: Passing<R>) -> Passing<R> {
+  claim never panics
+  claim terminates
   claim every raw: R { result.has(raw) == (@has(raw) and other.has(raw)) }
 
   @complement().union(other.complement()).complement()
@@ -77,6 +87,8 @@ pub fn Passing.intersection(self, other: Passing<R>) -> Passing<R> {
 
 // The readings that fail the test. That's not the opposite comparison, which a NaN fails too.
 pub fn Passing.complement(self) -> Passing<R> {
+  claim never panics
+  claim terminates
   claim every raw: R { result.has(raw) != @has(raw) }
 
   Passing<R>.within(sets.gaps(@ranges))

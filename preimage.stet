@@ -88,6 +88,8 @@ spec fn Test.passes(self, x: ieee.Value) -> Bool {
 
 // Starts a chain by converting the reading to F, which rounds it if F can't hold it.
 pub fn Chain.new() -> Chain<R, F> {
+  claim never panics
+
   input = R.float_format else return Chain { steps: [] }
   if input == F.format { return Chain { steps: [] } }
   Chain { steps: [Step { input, operation: conversion }] }
@@ -147,6 +149,9 @@ pub fn Chain.to_bf16(take self) -> Chain<R, BF16> { @then(conversion) }
 
 // Finds every raw value for which running the chain would pass the test.
 pub fn Chain.passing(self, test: Test<F>) -> Passing<R> {
+  claim never panics
+  claim terminates
+
   // A reading is inside the ranges exactly when running the chain on it passes the test.
   claim every code: Point, floats: List<Int?> {
     if @is_widened_exactly(test) and @is_run(code, floats) {
@@ -173,6 +178,8 @@ pub fn Chain.passing(self, test: Test<F>) -> Passing<R> {
 
 // Adds a step whose result is rounded to Next.
 fn Chain.then<R, F, Next: IeeeFloat>(take self, operation: Operation) -> Chain<R, Next> {
+  claim never panics
+
   var steps = take @steps
   steps.push(Step { input: F.format, operation })
   Chain { steps }

@@ -4,7 +4,6 @@ part proofs/screening
 
 import bitset { BitSet }
 import masks
-import parallel
 import ./numbers { Integer, Raw }
 import ./solver/ranges { Point, Range, covers, is_canonical, is_within }
 
@@ -44,8 +43,8 @@ spec fn are_codes<R: Raw>(ranges: [Range]) -> Bool {
 type Band<Code: Integer> { first: Code, last: Code }
   claim @first <= @last
 
-spec fn any_has<Code: Integer>(bands: [Band<Code>], code: Code) -> Bool {
-  any band in bands { band.first <= code <= band.last }
+spec fn any_covers<Code: Integer>(bands: [Band<Code>], point: Point) -> Bool {
+  any band in bands { band.covers(point) }
 }
 
 spec fn ascend<Code: Integer>(bands: [Band<Code>]) -> Bool {
@@ -111,7 +110,7 @@ inline fn Bands.at(self, at: Size) -> Band<R.Code> {
 
 inline fn Bands.list(self) -> List<Band<R.Code>> {
   claim ascend(result)
-  claim every code: R.Code { any_has(result, code) == @covers(code.as_point()) }
+  claim every point: Point { any_covers(result, point) == @covers(point) }
 
   List.filled_by(@size(), at => @at(at))
 }
@@ -175,8 +174,13 @@ pub fn count<R: Raw>(ranges: [Range], raws: [R]) -> Size {
   claim result == verdicts.count(is_inside => is_inside)
 
   size = part_size<R>(raws.size) else return count_part(ranges, raws)
-  counts =
-    parallel.filled_by(raws.size.ceil_div(size), part => count_chunk(ranges, raws, part, size))
+  var counts = List.filled(raws.size.ceil_div(size), Size(0))
+  counts.parallel_each((part, edit found) => {
+    invariant every done in 0..part { counts[done] == count_in_chunk(verdicts, done, size) }
+
+    found = count_chunk(ranges, raws, part, size)
+  })
+
   total_of(proof_only(verdicts), size, counts)
 }
 
@@ -193,7 +197,7 @@ inline fn count_chunk<R: Raw>(ranges: [Range], raws: [R], part: Int, size: Size)
 }
 
 fn total_of(verdicts: Verdicts, size: Size, counts: [Size]) -> Size {
-  proved require counts.size * size >= verdicts.size
+  proved require verdicts.size <= min(counts.size * size, 1 << 56)
   proved require every part, found in counts { found == count_in_chunk(verdicts, part, size) }
   claim result == verdicts.count(is_inside => is_inside)
 
@@ -301,7 +305,10 @@ inline fn Job.scan_or_search<R: Raw>(
   edit words: [u64],
 ) -> Int {
   proved require verdicts.size == raws.size, @has_room(verdicts, words), ascend(bands)
-  proved require every at, raw in raws { verdicts[at] == (any_has(bands, raw.code()) != flips) }
+  proved require every at, raw in raws {
+    verdicts[at] == (any_covers(bands, raw.code().as_point()) != flips)
+  }
+
   claim @is_done(verdicts, words, result)
 
   if raws.size < 64 or bands.size > max_bands_to_scan {
@@ -441,11 +448,15 @@ inline fn mask<R: Raw>(group: [R], test: fn(R.Code) -> Bool) -> u64 {
 
 inline fn mask_of_many<R: Raw>(group: [R], bands: [Band<R.Code>]) -> u64 {
   require group.size == 64
-  claim every k in 0..64 { has_bit(result, k) == any_has(bands, group[k].code()) }
+  claim every k in 0..64 {
+    has_bit(result, k) == any_covers(bands, group[k].code().as_point())
+  }
 
   var word: u64 = 0
   for at, band in bands {
-    invariant every k in 0..64 { has_bit(word, k) == any_has(bands[..at], group[k].code()) }
+    invariant every k in 0..64 {
+      has_bit(word, k) == any_covers(bands[..at], group[k].code().as_point())
+    }
 
     word |= mask(group, code => band.has(code))
   }
@@ -454,7 +465,7 @@ inline fn mask_of_many<R: Raw>(group: [R], bands: [Band<R.Code>]) -> u64 {
 }
 
 fn search<Code: Integer>(bands: [Band<Code>], code: Code) -> Bool {
-  claim if ascend(bands) { result == any_has(bands, code) }
+  claim if ascend(bands) { result == any_covers(bands, code.as_point()) }
 
   at = bands.partition_point(band => band.last < code)
   at < bands.size and bands[at].first <= code

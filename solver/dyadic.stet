@@ -60,7 +60,11 @@ pub spec fn Dyadic.is_quotient(self, top: Int, bottom: Int) -> Bool {
 
 pub fn Dyadic.is_positive(self) -> Bool { @significand > 0 }
 
-pub fn Dyadic.negated(self) -> Dyadic { Dyadic { ..self, significand: -@significand } }
+pub fn Dyadic.negated(self) -> Dyadic {
+  proved require @is_long()
+
+  Dyadic { ..self, significand: -@significand }
+}
 
 // The power of two of the highest bit. For zero, it's one less than the exponent.
 pub fn Dyadic.top_exponent(self) -> Int {
@@ -182,16 +186,16 @@ inline fn Dyadic.long_division(self, divisor: Dyadic) -> Dyadic {
   odd
 }
 
-fn Dyadic.abs(self) -> Dyadic { Dyadic { ..self, significand: @significand.abs() } }
+inline fn Dyadic.abs(self) -> Dyadic { Dyadic { ..self, significand: @significand.abs() } }
 
 // How many whole steps of some grid a number is from zero, rounded down, and whether it's exactly
 // on that step.
 pub data Floor { count: i128, is_exact: Bool }
 
-pub fn Floor.plus(self, steps: i128) -> Floor { Floor { ..self, count: @count + steps } }
+pub inline fn Floor.plus(self, steps: i128) -> Floor { Floor { ..self, count: @count + steps } }
 
 // The first step that's above the number, or with `or_equal`, that isn't below it.
-pub fn Floor.first_past(self, or_equal: Bool) -> i128 {
+pub inline fn Floor.first_past(self, or_equal: Bool) -> i128 {
   if @is_exact and or_equal { @count } else { @count + 1 }
 }
 
@@ -200,11 +204,16 @@ pub fn Dyadic.floor(self, unit: Int) -> Floor {
   proved require @is_long(), -1300 <= unit <= 1300
   proved require @exponent <= unit or max(@value(), -@value()) <= (1 << 64) * weight(unit)
   claim result.count * weight(unit) <= @value() < (result.count + 1) * weight(unit)
+  claim -(1 << long_bits) <= result.count <= 1 << long_bits
   claim result.is_exact == (result.count * weight(unit) == @value())
 
   if @significand == 0 { return Floor { count: 0, is_exact: true } }
   if @exponent >= unit {
     proof weight_ratio(unit, @exponent)
+    proof if @exponent > unit {
+      shift_fits(max(@significand, -@significand), @exponent - unit, weight(unit))
+    }
+
     return Floor { count: @significand << (@exponent - unit), is_exact: true }
   }
 
@@ -214,9 +223,14 @@ pub fn Dyadic.floor(self, unit: Int) -> Floor {
   proof {
     spec step = 1 << (unit - @exponent)
     prove count * (1 << shift) <= @significand < (count + 1) * (1 << shift)
+    prove 0 < 1 << shift <= 1 << 127 by { cases shift }
+    shifts_back(@significand, count, 1 << shift)
     prove step >= 1 << shift
     prove count * step <= @significand < (count + 1) * step
-    prove (count * step == @significand) == (count << shift == @significand)
+    prove (count * step == @significand) == (count * (1 << shift) == @significand) by {
+      cases shift == 127
+    }
+
     weight_ratio(@exponent, unit)
     scaling_keeps_order(count * step, @significand, weight(@exponent))
     scaling_keeps_order((count + 1) * step, @significand, weight(@exponent))
@@ -226,6 +240,7 @@ pub fn Dyadic.floor(self, unit: Int) -> Floor {
 }
 
 fn rounded_to_odd(floor: Floor, exponent: Int) -> Dyadic {
+  proved require -(1 << long_bits) <= floor.count <= 1 << long_bits
   claim result.significand == floor.count + Int(not floor.is_exact and floor.count % 2 == 0)
 
   Dyadic {
@@ -250,7 +265,8 @@ fn Dyadic.widened(self, bits: Int) -> Dyadic {
 }
 
 inline fn Dyadic.shifted(self, shift: Int) -> Dyadic {
-  proved require shift >= 0, @exponent - shift >= finest_exponent
+  proved require 0 <= shift <= long_bits, @exponent - shift >= finest_exponent
+  proved require -(1 << long_bits) < @significand * (1 << shift) < 1 << long_bits
   claim result.value() == @value()
 
   proof weight_ratio(@exponent - shift, @exponent)
@@ -258,6 +274,7 @@ inline fn Dyadic.shifted(self, shift: Int) -> Dyadic {
 }
 
 fn bit_width(number: i128) -> Int {
+  proved require -(1 << long_bits) < number < 1 << long_bits
   claim if number == 0 { result == 0 } else { has_width(max(number, -number), result) }
   claim 0 <= result <= 128
 

@@ -48,6 +48,7 @@ pub fn contains(ranges: [Range], point: Point) -> Bool {
 }
 
 pub fn push_unless_empty(edit ranges: List<Range>, first: i128, last: i128) {
+  proved require first > last or (lowest_point <= first and last <= highest_point)
   claim every point: Point {
     covers(ranges, point) == (covers(old ranges, point) or first <= point <= last)
   }

@@ -123,3 +123,19 @@ proof fn quotient_in_units(
   scaling_keeps_order(odd.significand * bottom, top, unit)
   scaling_keeps_order((odd.significand + 1) * bottom, top, unit)
 }
+
+proof fn shift_fits(size: Int, shift: Int, unit: Int) {
+  require size > 0, shift >= 0, unit > 0, size * (1 << shift) * unit <= (1 << 64) * unit
+  claim shift <= 64, size * (1 << shift) <= 1 << 64
+
+  scaling_keeps_order(size * (1 << shift), 1 << 64, unit)
+  mul_monotonic(1, size, 1 << shift)
+  if shift > 64 { shift_of_sum(65, shift - 65) }
+}
+
+proof fn shifts_back(number: Int, count: Int, step: Int) {
+  require -(1 << long_bits) < number < (count + 1) * step, 0 < step <= 1 << 127
+  claim count * step >= -(1 << 127)
+
+  if count < -1 { mul_monotonic(count + 1, -1, step) } else { mul_monotonic(-1, count, step) }
+}
