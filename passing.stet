@@ -43,7 +43,6 @@ pub fn Passing.screen(self, raws: [R]) -> BitSet {
   claim terminates
   claim every at: Int { result.has(at) == (0 <= at < raws.size and @has(raws[at])) }
 
-  prove every at, raw in raws { screening.verdicts_of(@ranges, raws)[at] == @has(raw) }
   screening.positions(@ranges, raws)
 }
 
@@ -53,7 +52,6 @@ pub fn Passing.count(self, raws: [R]) -> Size {
   claim terminates
   claim result == raws.count(raw => @has(raw))
 
-  prove every at, raw in raws { screening.verdicts_of(@ranges, raws)[at] == @has(raw) }
   screening.count(@ranges, raws)
 }
 

@@ -167,7 +167,6 @@ pub fn Chain.passing(self, test: Test<F>) -> Passing<R> {
           or inputs.catches(ieee.integer(code)) == inputs.includes(floats[0]))
     }
   } by {
-    step.a_run_has_floats(@steps, F.format, floats, @steps.size)
     if R.float_format is none {
       float_set.catches_what_it_includes(inputs, ieee.integer(code), floats[0])
     }
@@ -193,7 +192,6 @@ fn Test.accepted(self) -> FloatSet {
     }
   }
 
-  proof ieee.kind_of(0.0)
   (limit, relations) = match self {
     :less(value) => (value.as_f64(), Relations { less: true })
     :at_most(value) => (value.as_f64(), Relations { less: true, equal: true })

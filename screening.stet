@@ -130,12 +130,6 @@ inline fn set_of(verdicts: Verdicts, take words: List<u64>) -> BitSet {
   proved require every at, word in words { is_word(word, verdicts, 64 * at) }
   claim every at: Int { result.has(at) == (0 <= at < verdicts.size and verdicts[at]) }
 
-  prove every at in 0..64 * words.size {
-    has_bit(words[at / 64], at % 64) == (at < verdicts.size and verdicts[at])
-  } by {
-    prove is_word(words[at / 64], verdicts, 64 * (at / 64))
-  }
-
   BitSet.of_words(words)
 }
 
@@ -150,14 +144,7 @@ fn mask_words<R: Raw>(ranges: [Range], raws: [R]) -> List<u64> {
   var words = List.filled(raws.size.ceil_div(64), u64(0))
   if part_size<R>(raws.size) is some(size) {
     words.parallel_chunks(size / 64, (start, edit part) => {
-      invariant every at in 0..min(start, words.size) { is_word(words[at], verdicts, 64 * at) }
-
-      readings = raws[64 * start..].first_items(size)
-      mark_part(ranges, readings, edit part)
-      prove verdicts_of(ranges, readings) == verdicts[64 * start..64 * start + readings.size]
-      prove every at in 0..part.size { is_word(part[at], verdicts, 64 * (start + at)) } by {
-        word_of_part(part[at], verdicts, 64 * start, 64 * start + readings.size, 64 * at)
-      }
+      mark_part(ranges, raws[64 * start..].first_items(size), edit part)
     })
   } else {
     mark_part(ranges, raws, edit words)
@@ -175,12 +162,7 @@ pub fn count<R: Raw>(ranges: [Range], raws: [R]) -> Size {
 
   size = part_size<R>(raws.size) else return count_part(ranges, raws)
   var counts = List.filled(raws.size.ceil_div(size), Size(0))
-  counts.parallel_each((part, edit found) => {
-    invariant every done in 0..part { counts[done] == count_in_chunk(verdicts, done, size) }
-
-    found = count_chunk(ranges, raws, part, size)
-  })
-
+  counts.parallel_each((part, edit found) => { found = count_chunk(ranges, raws, part, size) })
   total_of(proof_only(verdicts), size, counts)
 }
 
@@ -238,9 +220,11 @@ simd fn count_part<R: Raw>(ranges: [Range], raws: [R]) -> Size {
   Job.count.run(ranges, raws, edit no_words)
 }
 
-// What's done with each word of the mask: it's stored, or else its bits are added to a total.
+// What's done with each word of the mask: it's stored, or else its bits are added to a total. In
+// the methods below, `flips` says that a reading passes if it fails the test that's given.
 type Job = mark | count
 
+// The right answers, which the loops carry only for their proofs.
 type Verdicts = ProofOnly<List<Bool>>
 
 spec fn Job.is_done(self, verdicts: [Bool], words: [u64], total: Int) -> Bool {
@@ -282,14 +266,9 @@ inline fn Job.run<R: Raw>(self, ranges: [Range], raws: [R], edit words: [u64]) -
 
   if bands.size() == 1 {
     band = bands.at(0)
-    prove every point: Point { bands.covers(point) == band.covers(point) }
     @scan(verdicts, raws, flips, code => band.has(code), edit words)
   } else if bands.size() == 2 {
     (low, high) = (bands.at(0), bands.at(1))
-    prove every point: Point {
-      bands.covers(point) == (low.covers(point) or high.covers(point))
-    }
-
     @scan(verdicts, raws, not flips, code => (not low.has(code)) & (not high.has(code)), edit words)
   } else {
     @scan_or_search(verdicts, raws, flips, bands.list(), edit words)
@@ -357,12 +336,7 @@ inline fn Job.one_by_one<R: Raw>(
     }
 
     var word: u64 = 0
-    for bit, raw in raws.chunk_up_to(at, 64) {
-      invariant every k in 0..64 { has_bit(word, k) == (k < bit and verdicts[64 * at + k]) }
-
-      word |= (u64(test(raw.code())) ^ u64(flips)) << bit
-    }
-
+    for bit, raw in raws.chunk_up_to(at, 64) { word |= (u64(test(raw.code())) ^ u64(flips)) << bit }
     total += @visit(verdicts, at, word, edit words)
   }
 
@@ -392,8 +366,6 @@ inline fn Job.in_groups<R: Raw>(
   stride = whole / streams
   var total = 0
   for step in 0..stride {
-    invariant @has_streamed(verdicts, words, total, stride, step, 0)
-
     for stream in 0..streams {
       invariant @has_streamed(verdicts, words, total, stride, step, stream)
 
@@ -419,7 +391,6 @@ inline fn Job.in_groups<R: Raw>(
   rest = raws.size % 64
   if rest > 0 {
     overlapping = mask_of(raws[raws.size - 64..]) ^ flip
-    proof last_word(overlapping, verdicts, rest)
     total += @visit(verdicts, whole, overlapping >> (64 - rest), edit words)
   }
 
@@ -453,14 +424,7 @@ inline fn mask_of_many<R: Raw>(group: [R], bands: [Band<R.Code>]) -> u64 {
   }
 
   var word: u64 = 0
-  for at, band in bands {
-    invariant every k in 0..64 {
-      has_bit(word, k) == any_covers(bands[..at], group[k].code().as_point())
-    }
-
-    word |= mask(group, code => band.has(code))
-  }
-
+  for band in bands { word |= mask(group, code => band.has(code)) }
   word
 }
 

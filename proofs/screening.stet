@@ -11,10 +11,6 @@ proof fn is_in_range_or_gap(ranges: [Range], point: Point) {
   require ranges[0].first <= point <= ranges[ranges.size - 1].last
 
   claim is_in_gap(ranges, point) != covers(ranges, point)
-
-  if ranges.find_where(range => point <= range.last) is some(at) {
-    prove if point < ranges[at].first { ranges[at - 1].last < point }
-  }
 }
 
 // How many of the verdicts before `end` are true.
@@ -32,7 +28,7 @@ spec fn count_in_chunk(verdicts: [Bool], part: Int, size: Int) -> Int {
   count_before(verdicts, part * size + size) - count_before(verdicts, part * size)
 }
 
-// Each stream has done `step` words, and those before `stream` have done one more.
+// Each of the four streams has done `step` words, and those before `stream` have done one more.
 spec fn Job.has_streamed(
   self,
   verdicts: [Bool],
@@ -42,7 +38,7 @@ spec fn Job.has_streamed(
   step: Int,
   stream: Int,
 ) -> Bool {
-  (e0, e1, e2, e3) = (
+  (end0, end1, end2, end3) = (
     step + Int(stream > 0),
     stride + step + Int(stream > 1),
     2 * stride + step + Int(stream > 2),
@@ -50,17 +46,17 @@ spec fn Job.has_streamed(
   )
   match self {
     :mark => every at in 0..words.size {
-      if at < e0 or stride <= at < e1 or 2 * stride <= at < e2 or 3 * stride <= at < e3 {
+      if at < end0 or stride <= at < end1 or 2 * stride <= at < end2 or 3 * stride <= at < end3 {
         is_word(words[at], verdicts, 64 * at)
       }
     }
     :count => total
-      == count_before(verdicts, 64 * e0)
-        + count_before(verdicts, 64 * e1)
+      == count_before(verdicts, 64 * end0)
+        + count_before(verdicts, 64 * end1)
         - count_before(verdicts, 64 * stride)
-        + count_before(verdicts, 64 * e2)
+        + count_before(verdicts, 64 * end2)
         - count_before(verdicts, 128 * stride)
-        + count_before(verdicts, 64 * e3)
+        + count_before(verdicts, 64 * end3)
         - count_before(verdicts, 192 * stride)
   }
 }
@@ -69,9 +65,6 @@ proof fn count_of_part(verdicts: [Bool], start: Int, size: Int) {
   require 0 <= start <= verdicts.size, size >= 0
   claim verdicts[start..min(start + size, verdicts.size)].count(is_inside => is_inside)
     == count_before(verdicts, start + size) - count_before(verdicts, start)
-
-  unfold count_before(verdicts, start + size)
-  unfold count_before(verdicts, start)
 }
 
 proof fn count_of_word(word: u64, verdicts: [Bool], start: Int) {
@@ -91,24 +84,5 @@ proof fn count_of_bits(word: u64, verdicts: [Bool], start: Int, bits: Int) {
   claim range_list(0, bits).count(k => has_bit(word, k))
     == count_before(verdicts, start + bits) - count_before(verdicts, start)
 
-  if bits > 0 {
-    count_of_bits(word, verdicts, start, bits - 1)
-    unfold count_before(verdicts, start + bits)
-    unfold count_before(verdicts, start + bits - 1)
-  }
-}
-
-proof fn last_word(word: u64, verdicts: [Bool], rest: Int) {
-  require verdicts.size >= 64, 0 < rest < 64, is_word(word, verdicts, verdicts.size - 64)
-  claim is_word(word >> (64 - rest), verdicts, verdicts.size - rest)
-
-  prove every k in 0..64 {
-    has_bit(word >> (64 - rest), k) == has_bit(word, k + 64 - rest)
-  }
-}
-
-proof fn word_of_part(word: u64, verdicts: [Bool], first: Int, end: Int, start: Int) {
-  require 0 <= first <= end <= verdicts.size, start >= 0, is_word(word, verdicts[first..end], start)
-  require end == verdicts.size or first + start + 64 <= end
-  claim is_word(word, verdicts, first + start)
+  if bits > 0 { count_of_bits(word, verdicts, start, bits - 1) }
 }

@@ -82,8 +82,6 @@ pub fn Dyadic.top_exponent(self) -> Int {
   proof if @significand != 0 {
     weight_ratio(@exponent, @exponent + width - 1)
     weight_ratio(@exponent, @exponent + width)
-    scaling_keeps_order(max(@significand, -@significand), 1 << (width - 1), weight(@exponent))
-    scaling_keeps_order(max(@significand, -@significand), 1 << width, weight(@exponent))
   }
 
   @exponent + width - 1
@@ -147,7 +145,6 @@ pub inline fn Dyadic.over(self, divisor: Dyadic) -> Dyadic {
     exponent = @exponent - divisor.exponent - size.trailing_zeros()
     proof weight_ratio(divisor.exponent, divisor.exponent + size.trailing_zeros())
     proof weight_product(exponent, divisor.exponent + size.trailing_zeros())
-    prove weight(exponent) * (size * weight(divisor.exponent)) == weight(@exponent) * weight(0)
     prove @significand * weight(exponent) * (size * weight(divisor.exponent))
       == @value() * weight(0)
     return Dyadic { significand: if is_flipped { -@significand } else { @significand }, exponent }
@@ -169,7 +166,6 @@ inline fn Dyadic.long_division(self, divisor: Dyadic) -> Dyadic {
   proof shifts_to_width(size, size.bit_width(), short_bits)
   bottom = size << shift
   (quotient, remainder) = u64(top.significand >> 64).div_wide(u64.wrap(top.significand), bottom)
-  prove quotient * bottom + remainder == top.significand
   odd = Dyadic {
     significand: quotient | u64(remainder != 0),
     exponent: top.exponent - divisor.exponent + shift,
@@ -177,7 +173,6 @@ inline fn Dyadic.long_division(self, divisor: Dyadic) -> Dyadic {
 
   prove odd.significand
     == if remainder != 0 and quotient % 2 == 0 { quotient + 1 } else { quotient }
-  prove remainder == 0 or quotient > 1 << short_bits
   prove divisor.value() == bottom * weight(divisor.exponent - shift) by {
     weight_ratio(divisor.exponent - shift, divisor.exponent)
   }
@@ -280,11 +275,7 @@ fn bit_width(number: i128) -> Int {
 
   magnitude = number.abs()
   high = u64(magnitude >> 64)
-  proof if high != 0 {
-    prove has_width(high, high.bit_width())
-    shift_of_sum(64, high.bit_width() - 1)
-    shift_of_sum(64, high.bit_width())
-  }
+  proof if high != 0 { shift_of_sum(64, high.bit_width() - 1) }
 
   if high == 0 { u64(magnitude).bit_width() } else { 64 + high.bit_width() }
 }

@@ -50,7 +50,6 @@ pub proof fn catches_what_it_includes(set: FloatSet, exact: Unrounded, float: In
       lands_in(set.format, range, exact) == (range.first <= rank <= range.last)
     } by {
       ieee.reaches_up_to(set.format, exact, rank, range.first)
-      ieee.reaches_up_to(set.format, exact, rank, range.last + 1)
     }
   }
 }
@@ -135,7 +134,7 @@ pub fn FloatSet.bit_patterns(self) -> List<Range> {
 
   sign: i128 = @format.sign_bit()
   var patterns = List<Range>()
-  prove highest_rank(@format) + 1 < sign by { cases @format }
+  prove highest_rank(@format) + 1 < sign
   for at, range in @ranks {
     invariant every bits: Point {
       if 0 <= bits < 2 * sign {

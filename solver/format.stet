@@ -59,7 +59,6 @@ pub fn exact(value: F64) -> Dyadic {
   require value.is_finite()
   claim result.is_short() and result.value() == value_of(value).units()
 
-  proof ieee.kind_of(value)
   size = Format.f64.value(Int(value.abs().bits()))
   if value < 0.0 { size.negated() } else { size }
 }
@@ -83,10 +82,7 @@ pub inline fn Format.floor(self, number: Dyadic) -> Floor {
   proof ieee.sizes_at_the_ends(self)
   if not number.is_positive() { return Floor { count: 0, is_exact: true } }
   top = number.top_exponent()
-  if top > @bias() {
-    proof scale.weight_grows(@bias() + 1, top)
-    return Floor { count: @infinity() - 1, is_exact: false }
-  }
+  if top > @bias() { return Floor { count: @infinity() - 1, is_exact: false } }
 
   // A normal float's leading bit carries into the exponent field, which makes that field right.
   unit = max(top - @fraction_bits, @subnormal_unit())
@@ -106,8 +102,6 @@ pub inline fn Format.first_rank_past(self, number: Dyadic, or_equal: Bool) -> In
 
   prove every magnitude in 0..highest_rank(self) {
     have_same_sign(ieee.size(self, magnitude), magnitude)
-  } by {
-    ieee.sizes_are_in_order(self, 0, magnitude)
   }
 
   if number.is_positive() { return Int(@floor(number).first_past(or_equal)) }
@@ -126,7 +120,6 @@ pub fn Format.boundary_below(self, rank: Int) -> Boundary {
   claim result.tie_rounds_up == (ieee.magnitude(rank) % 2 == 0)
   claim have_same_sign(result.value.significand, rank), rank != 0 or result.value == dyadic.zero
 
-  proof unfold ieee.midpoint_below(self, rank)
   if rank == 0 { return Boundary { value: dyadic.zero, tie_rounds_up: true } }
   if rank > 0 {
     return Boundary { value: @midpoint_after(rank - 1), tie_rounds_up: rank % 2 == 0 }
@@ -153,12 +146,7 @@ fn Format.value(self, magnitude: Int) -> Dyadic {
   claim result.value() == ieee.size(self, magnitude)
   claim result.value() + weight(result.exponent) == ieee.size(self, magnitude + 1)
 
-  proof {
-    ieee.size_in_parts(self, magnitude)
-    unfold ieee.significand_of(self, magnitude)
-    unfold ieee.exponent_of(self, magnitude)
-  }
-
+  proof ieee.size_in_parts(self, magnitude)
   doublings = max((magnitude >> @fraction_bits) - 1, 0)
   Dyadic {
     significand: magnitude - (doublings << @fraction_bits),

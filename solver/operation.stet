@@ -68,17 +68,12 @@ pub inline fn Operation.solve(self, sign: Sign, target: Dyadic) -> Dyadic? {
   proof kinds_of_constants(self)
   match self {
     :mul_add(factor, offset) => {
-      proof ieee.value_of_negation(offset)
       (rise, gradient) = (target.plus(exact(-offset)), sign.exact(factor))
       root = rise.over(gradient)
       proof solves_mul_add(factor, offset, sign, target.value(), rise, gradient, root)
       root
     }
-    :divide(divisor) => {
-      root = target.times(sign.exact(divisor))
-      proof solves_divide(divisor, sign, target.value(), root.value())
-      root
-    }
+    :divide(divisor) => target.times(sign.exact(divisor))
     :divide_into(dividend) => {
       // The quotient closes in on zero from one side, so it only meets targets on that side.
       top = sign.exact(dividend)
@@ -87,11 +82,7 @@ pub inline fn Operation.solve(self, sign: Sign, target: Dyadic) -> Dyadic? {
       proof solves_divide_into(dividend, sign, target.value(), root)
       root
     }
-    :sqrt => {
-      root = if target.is_positive() { target.times(target) } else { dyadic.zero }
-      proof solves_sqrt(sign, target.value(), root.value())
-      root
-    }
+    :sqrt => if target.is_positive() { target.times(target) } else { dyadic.zero }
     :abs => target
   }
 }
@@ -123,15 +114,7 @@ pub fn Operation.unrounded(self, input: F64) -> F64 {
       proof special_quotient(dividend, input)
       dividend / input
     }
-    :sqrt => {
-      proof kind_of(input)
-      proof kind_of(F64.nan())
-      if input < 0.0 { F64.nan() } else { input }
-    }
-    :abs => {
-      proof kind_of(input)
-      proof kind_of(input.abs())
-      input.abs()
-    }
+    :sqrt => if input < 0.0 { F64.nan() } else { input }
+    :abs => input.abs()
   }
 }

@@ -36,8 +36,6 @@ pub proof fn within_by_points(ranges: [Range], first: Int, last: Int) {
   }
 
   claim is_within(ranges, first, last)
-
-  prove every range in ranges { covers(ranges, range.first) and covers(ranges, range.last) }
 }
 
 pub fn contains(ranges: [Range], point: Point) -> Bool {

@@ -25,30 +25,18 @@ pub spec fn signed_by(sign: Int, number: Int) -> Int {
 pub proof fn weight_ratio(low: Int, high: Int) {
   require finest_exponent <= low <= high
   claim weight(high) == (1 << (high - low)) * weight(low)
-
-  unfold weight(low)
-  unfold weight(high)
-  shift_of_sum(high - low, low - finest_exponent)
 }
 
 pub proof fn weight_grows(low: Int, high: Int) {
   require finest_exponent <= low <= high
   claim weight(low) <= weight(high)
-
-  weight_ratio(low, high)
 }
 
 pub proof fn weight_product(a: Int, b: Int) {
   require a >= finest_exponent, b >= finest_exponent, a + b >= finest_exponent
   claim weight(a) * weight(b) == weight(a + b) * weight(0)
 
-  if a >= 0 {
-    weight_ratio(0, a)
-    weight_ratio(b, a + b)
-  } else {
-    weight_ratio(a, 0)
-    weight_ratio(a + b, b)
-  }
+  if a >= 0 { weight_ratio(0, a) } else { weight_ratio(a, 0) }
 }
 
 pub proof fn scaling_keeps_order(a: Int, b: Int, factor: Int) {

@@ -13,9 +13,7 @@ import ./dyadic { Dyadic }
 import ./float_set { FloatSet, are_ranks, lands_in, lands_in_any }
 import ./format { Format, mirrored }
 import ./ieee { Unrounded, highest_rank, is_rank, reaches, value_of }
-import ./operation {
-  Operation, Sign, Slope, flat_gives_one_result, overshoot_decides, result_is_valid,
-}
+import ./operation { Operation, Sign, Slope, flat_gives_one_result, overshoot_decides }
 import ./ranges { Point, Range, covers, is_canonical, merged, push_unless_empty }
 import ./scale { is_past }
 
@@ -73,7 +71,6 @@ pub fn work_backward(steps: [Step], take results: FloatSet) -> FloatSet {
 
   var set = results
   for at, step in reverse steps {
-    invariant set.format == format_after(steps, at, wanted.format)
     invariant every floats: List<Int?> {
       if offsets_fit(steps, wanted.format) and is_run(steps, wanted.format, floats) {
         set.includes(floats[at]) == wanted.includes(floats[steps.size])
@@ -109,7 +106,6 @@ fn Step.invert_line(self, is_rising: Bool, take results: FloatSet) -> FloatSet {
   var ranks = results.into_ranks()
   if not is_rising { ranks.reverse() }
   @invert_ranges(is_rising, output, edit ranks)
-  proof line_keeps_nan(self, is_rising)
   FloatSet.new(@input, ranks, has_nan)
 }
 
@@ -127,8 +123,9 @@ inline fn Step.invert_ranges(self, is_rising: Bool, output: Format, edit ranks: 
   for at in 0..ranks.size {
     invariant 0 <= kept <= at and ranks.size == targets.size
     invariant every later in at..ranks.size { ranks[later] == targets[later] }
-    invariant is_canonical(ranks[..kept]), are_ranks(@input, ranks[..kept])
-    invariant @are_sources(ranks[..kept], output, targets[..at])
+
+    // The ranges written so far are in order, and have the inputs for the targets read so far.
+    invariant is_canonical(ranks[..kept]) and @are_sources(ranks[..kept], output, targets[..at])
 
     spec before = ranks[..kept]
     (first, end) = @line_source(is_rising, output, ranks[at])
@@ -188,9 +185,7 @@ inline fn Step.gives_plus_zero(self, zero: F64) -> Bool {
   proved require value_of(zero) is :zero(_)
   claim result == (@operation.applied(value_of(zero)) == :zero(false))
 
-  outcome = @operation.unrounded(zero)
-  proof ieee.kind_of(outcome)
-  outcome.bits() == 0
+  @operation.unrounded(zero).bits() == 0
 }
 
 fn Step.preimage_by_signs(self, results: FloatSet) -> FloatSet {
@@ -213,12 +208,7 @@ inline fn push_mirrored(edit ranks: List<Range>, magnitudes: [Range]) {
     covers(ranks, rank) == (covers(old ranks, rank) or (rank < 0 and covers(magnitudes, -1 - rank)))
   }
 
-  for at, range in magnitudes {
-    invariant every rank: Point {
-      covers(ranks, rank)
-        == (covers(old ranks, rank) or (rank < 0 and covers(magnitudes[..at], -1 - rank)))
-    }
-
+  for range in magnitudes {
     ranks.push(Range { first: mirrored(Int(range.last)), last: mirrored(Int(range.first)) })
   }
 }
@@ -258,9 +248,7 @@ inline fn Step.sends_into(self, input: F64, results: FloatSet) -> Bool {
     result == results.catches(@operation.applied(value_of(input)))
   }
 
-  outcome = @operation.unrounded(input)
-  proof ieee.holds_special_values(results.format, outcome)
-  results.has(outcome)
+  results.has(@operation.unrounded(input))
 }
 
 // Adds the magnitudes between zero and infinity whose results are in the set.

@@ -28,10 +28,7 @@ pub proof fn sum_compares(sum: Dyadic, total: Int, a: Dyadic, b: Dyadic) {
 
   spec (significand, exponent) = (a.significand * b.significand, a.exponent + b.exponent)
   weight_product(a.exponent, b.exponent)
-  prove product == significand * weight(exponent) * weight(0)
   compares_alike(sum, 2 * short_bits, total, 1, significand, exponent)
-  scaling_keeps_order(significand * weight(exponent), sum.value(), weight(0))
-  scaling_keeps_order(significand * weight(exponent), total, weight(0))
 }
 
 // No number of so few bits lies between a rounded one and the fraction that it stands for.
@@ -51,17 +48,12 @@ proof fn compares_alike(
     significand * weight(exponent) * bottom - top,
   )
 
-  spec other = significand * weight(exponent)
-  spec unit = weight(rounded.exponent)
-  if rounded.value() * bottom == top {
-    scaling_keeps_order(other, rounded.value(), bottom)
-  } else {
+  if rounded.value() * bottom != top {
     is_a_unit_away(rounded.significand, rounded.exponent, significand, exponent)
-    scaling_keeps_order(other, rounded.value() - unit, bottom)
-    scaling_keeps_order(other, rounded.value() + unit, bottom)
   }
 }
 
+// A shorter number is either on a coarser grid, and so an even count of units, or is smaller.
 proof fn is_a_unit_away(odd: Int, unit: Int, significand: Int, exponent: Int) {
   require odd % 2 != 0, max(significand, -significand) < max(odd, -odd)
   require exponent >= finest_exponent, unit >= finest_exponent
@@ -72,14 +64,7 @@ proof fn is_a_unit_away(odd: Int, unit: Int, significand: Int, exponent: Int) {
     weight_ratio(unit + 1, exponent)
     weight_ratio(unit, unit + 1)
     spec half = significand * (1 << (exponent - (unit + 1)))
-    prove significand * weight(exponent) == 2 * half * weight(unit)
     scaling_keeps_order(2 * half, odd - 1, weight(unit))
-    scaling_keeps_order(2 * half, odd + 1, weight(unit))
-  } else {
-    spec size = max(significand, -significand)
-    weight_grows(exponent, unit)
-    mul_monotonic(weight(exponent), weight(unit), size)
-    mul_monotonic(size, max(odd, -odd) - 1, weight(unit))
   }
 }
 
@@ -89,12 +74,7 @@ proof fn shifts_to_width(size: Int, width: Int, bits: Int) {
   require has_width(size, width), bits > 0, size < 1 << bits
   claim width <= bits and has_width(size * (1 << (bits - width)), bits)
 
-  prove width <= bits
-
   shift_of_sum(width - 1, bits - width)
-  shift_of_sum(width, bits - width)
-  scaling_keeps_order(size, 1 << (width - 1), 1 << (bits - width))
-  scaling_keeps_order(size, 1 << width, 1 << (bits - width))
 }
 
 proof fn quotient_in_units(
@@ -116,26 +96,17 @@ proof fn quotient_in_units(
     short_bits,
   )
 
-  spec unit = weight(odd.exponent) * weight(bottom_exponent)
   weight_product(odd.exponent, bottom_exponent)
-  prove top * weight(top_exponent) * weight(0) == top * unit
-  scaling_keeps_order((odd.significand - 1) * bottom, top, unit)
-  scaling_keeps_order(odd.significand * bottom, top, unit)
-  scaling_keeps_order((odd.significand + 1) * bottom, top, unit)
 }
 
 proof fn shift_fits(size: Int, shift: Int, unit: Int) {
   require size > 0, shift >= 0, unit > 0, size * (1 << shift) * unit <= (1 << 64) * unit
   claim shift <= 64, size * (1 << shift) <= 1 << 64
 
-  scaling_keeps_order(size * (1 << shift), 1 << 64, unit)
-  mul_monotonic(1, size, 1 << shift)
   if shift > 64 { shift_of_sum(65, shift - 65) }
 }
 
 proof fn shifts_back(number: Int, count: Int, step: Int) {
   require -(1 << long_bits) < number < (count + 1) * step, 0 < step <= 1 << 127
   claim count * step >= -(1 << 127)
-
-  if count < -1 { mul_monotonic(count + 1, -1, step) } else { mul_monotonic(-1, count, step) }
 }

@@ -33,10 +33,7 @@ proof fn fits_the_significand(format: Format, number: Int, top: Int, unit: Int) 
   claim number < 2 * leading_one * weight(unit), number < (1 << 64) * weight(unit)
   claim unit == ieee.subnormal_unit(format) or number >= leading_one * weight(unit)
 
-  scale.weight_grows(top + 1, unit + format.fraction_bits + 1)
   scale.weight_ratio(unit, unit + format.fraction_bits + 1)
-  scale.weight_ratio(unit, unit + format.fraction_bits)
-  cases format
 }
 
 proof fn floor_on_grid(format: Format, number: Int, top: Int, unit: Int, count: Int) {
@@ -52,10 +49,5 @@ proof fn floor_on_grid(format: Format, number: Int, top: Int, unit: Int, count: 
   claim ieee.size(format, magnitude + 1) == (count + 1) * weight(unit)
 
   fits_the_significand(format, number, top, unit)
-  scale.scaling_keeps_order(count, 2 * leading_one, weight(unit))
-  scale.scaling_keeps_order(count + 1, leading_one, weight(unit))
-  scale.scaling_keeps_order(count + 1, 0, weight(unit))
-  ieee.size_on_grid(format, doublings, count)
   ieee.size_on_grid(format, doublings, count + 1)
-  cases format
 }

@@ -14,8 +14,6 @@ pub proof fn size_on_grid(format: Format, doublings: Int, count: Int) {
     == count * weight(subnormal_unit(format) + doublings)
 
   weight_ratio(subnormal_unit(format) + doublings, subnormal_unit(format) + doublings + 1)
-  unfold size(format, doublings * leading_one + count)
-  cases format
 }
 
 pub spec fn doublings_in(format: Format, magnitude: Int) -> Int {
@@ -45,9 +43,6 @@ pub proof fn size_in_parts(format: Format, magnitude: Int) {
   claim size(format, magnitude) == significand * weight(exponent)
   claim size(format, magnitude + 1) == size(format, magnitude) + weight(exponent)
 
-  unfold significand_of(format, magnitude)
-  unfold exponent_of(format, magnitude)
-  cases format
   size_on_grid(format, doublings_in(format, magnitude), significand)
   size_on_grid(format, doublings_in(format, magnitude), significand + 1)
 }
@@ -69,7 +64,6 @@ pub proof fn sizes_are_in_order(format: Format, a: Int, b: Int) {
     (size(format, a) > size(format, b)) == (a > b)
   claim size(format, 0) == 0, size(format, a) >= a, size(format, b) >= b
 
-  size_in_parts(format, 0)
   size_grows(format, 0, min(a, b))
   size_grows(format, min(a, b), max(a, b))
 }
@@ -81,14 +75,10 @@ pub proof fn sizes_at_the_ends(format: Format) {
   claim size(format, highest - 1) < size(format, highest)
   claim size(format, highest) == weight(1 << (format.exponent_bits - 1))
 
-  sizes_are_in_order(format, 0, 1)
-  sizes_are_in_order(format, highest - 1, highest)
-  size_on_grid(format, (1 << format.exponent_bits) - 2, 1 << format.fraction_bits)
   weight_ratio(
     (1 << (format.exponent_bits - 1)) - format.fraction_bits,
     1 << (format.exponent_bits - 1),
   )
-  cases format
 }
 
 // A midpoint is between its two floats, and so on the same side of every other. Only the one
@@ -107,7 +97,6 @@ pub proof fn midpoint_splits(format: Format, rank: Int, other: Int) {
 
   claim signed_size(format, other) != midpoint or (rank == 0 and magnitude(other) == 0)
 
-  unfold midpoint_below(format, rank)
   spec inner = min(magnitude(rank), magnitude(rank - 1))
   size_in_parts(format, inner)
   weight_ratio(exponent_of(format, inner) - 1, exponent_of(format, inner))
@@ -125,7 +114,6 @@ pub proof fn reaches_up_to(format: Format, exact: Unrounded, rounded: Int, rank:
   claim reaches(format, exact, rank) == (rank <= rounded)
 
   if rank < rounded { reaches_lower(format, exact, rank, rounded) }
-  if rank > rounded + 1 { reaches_lower(format, exact, rounded + 1, rank) }
 }
 
 pub proof fn reaches_lower(format: Format, exact: Unrounded, low: Int, high: Int) {
@@ -133,12 +121,8 @@ pub proof fn reaches_lower(format: Format, exact: Unrounded, low: Int, high: Int
   claim if reaches(format, exact, high) { reaches(format, exact, low) }
 
   if -highest_rank(format) <= low < high <= highest_rank(format) {
-    spec (a, b) = (midpoint_below(format, low), midpoint_below(format, high))
     midpoint_splits(format, low, low)
     midpoint_splits(format, high, low)
-    prove a < b
-    if exact is :fraction(_, bottom) { scaling_keeps_order(a, b, bottom) }
-    prove if a >= 0 { a * a < b * b }
   }
 }
 
@@ -179,38 +163,20 @@ pub proof fn kind_of(float: F64) {
   claim if float.is_finite() {
     max(meant.units(), -meant.units()) == size(:f64, float.abs().bits())
   }
-
-  unfold value_of(float)
-  prove float.is_nan() == (float.abs().bits() > highest_rank(:f64))
-  prove float.is_finite() == (float.abs().bits() < highest_rank(:f64))
-  prove (float == 0.0) == (float.abs().bits() == 0)
-  prove float.bits() == float.abs().bits()
-    or (float.bits() == float.abs().bits() + (1 << 63) and not float.is_nan())
-  prove float.abs().bits() < 1 << 63
-  prove (float < 0.0) == (float.bits() > 1 << 63)
-  prove (float > 0.0) == (0 < float.bits() <= highest_rank(:f64))
-  if float.is_finite() { sizes_are_in_order(:f64, 0, float.abs().bits()) }
 }
 
-pub proof fn value_of_negation(float: F64) {
-  claim value_of(-float) == value_of(float).negated()
+// The main claim supposes that formats hold their constants. These two show that for F64, and for
+// the -0 that a product or a conversion adds.
+pub proof fn f64_holds_them_all(float: F64) {
+  claim holds(:f64, float)
 
+  kind_of(float)
   unfold value_of(float)
-  unfold value_of(-float)
-  prove if float.is_nan() {
-    (-float).bits() == float.bits() and highest_rank(:f64) < float.bits() < 1 << 63
-  }
-
-  prove if not float.is_nan() {
-    (-float).bits()
-      == if float.bits() < 1 << 63 { float.bits() + (1 << 63) } else { float.bits() - (1 << 63) }
-  }
 }
 
 pub proof fn holds_special_values(format: Format, float: F64) {
   claim value_of(float) is :number(_) or holds(format, float)
 
-  kind_of(float)
   spec unsigned = if value_of(float) is :zero(_) { 0 } else { highest_rank(format) }
   spec rank = if value_of(float).is_negative() { -1 - unsigned } else { unsigned }
   prove value_of(float) is :nan | :number(_)

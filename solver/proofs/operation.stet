@@ -74,23 +74,11 @@ pub proof fn overshoot_decides(operation: Operation, sign: Sign, target: Int, si
   } else {
     have_same_sign(exact.compared_to(target), if slope is :rising { overshoot } else { -overshoot })
   }
-
-  cases operation, sign
 }
 
 pub proof fn flat_gives_one_result(operation: Operation, sign: Sign, size: Int) {
   require operation.true_slope(sign) is :flat, size > 0
   claim operation.applied(:number(sign.applied(size))) == operation.applied(value_of(sign.factor))
-
-  kinds_of_constants(operation)
-  kind_of(sign.factor)
-}
-
-pub proof fn result_is_valid(operation: Operation, x: Value) {
-  require x != :number(0)
-  claim operation.applied(x).is_valid()
-
-  kinds_of_constants(operation)
 }
 
 proof fn kinds_of_constants(operation: Operation) {
@@ -99,12 +87,6 @@ proof fn kinds_of_constants(operation: Operation) {
     :divide(constant) | :divide_into(constant) => is_classed(constant)
     else => true
   }
-
-  if operation is :mul_add(constant, _) | :divide(constant) | :divide_into(constant) {
-    kind_of(constant)
-  }
-
-  kind_of(operation.offset())
 }
 
 spec fn is_classed(constant: F64) -> Bool {
@@ -142,11 +124,6 @@ proof fn solves_mul_add(
   }
 }
 
-proof fn solves_divide(divisor: F64, sign: Sign, target: Int, root: Int) {
-  require root * weight(0) == target * sign.applied(value_of(divisor).units())
-  claim Operation.divide(divisor).has_root(sign, target, root)
-}
-
 proof fn solves_divide_into(dividend: F64, sign: Sign, target: Int, root: Dyadic) {
   spec top = sign.applied(value_of(dividend).units())
   spec curve = Operation.divide_into(dividend)
@@ -164,11 +141,6 @@ proof fn solves_divide_into(dividend: F64, sign: Sign, target: Int, root: Dyadic
   }
 }
 
-proof fn solves_sqrt(sign: Sign, target: Int, root: Int) {
-  require root * weight(0) == if target > 0 { target * target } else { 0 }
-  claim Operation.sqrt.has_root(sign, target, root)
-}
-
 proof fn special_mul_add(x: F64, y: F64, z: F64) {
   spec sum = x * y + z
 
@@ -178,10 +150,6 @@ proof fn special_mul_add(x: F64, y: F64, z: F64) {
   claim value_of(sum) is not :number(_) or identical(sum, z)
 
   kind_of(x)
-  kind_of(y)
-  kind_of(z)
-  kind_of(sum)
-  kind_of(x * y)
   special_product(x, y)
   special_sum(x * y, z)
 }
@@ -223,7 +191,5 @@ proof fn special_quotient(x: F64, y: F64) {
   claim ieee.divide(value_of(x), value_of(y)) == ieee.unchanged(value_of(x / y))
   claim value_of(x / y) is not :number(_)
 
-  kind_of(x)
   kind_of(y)
-  kind_of(x / y)
 }

@@ -56,19 +56,6 @@ proof fn gives_a_valid_result(step: Step, float: Int?) {
 
   unfold step.applied(float)
   ieee.sizes_are_in_order(step.input, 0, ieee.magnitude(float else 0))
-  result_is_valid(step.operation, ieee.value(step.input, float))
-}
-
-pub proof fn a_run_has_floats(steps: [Step], last: Format, floats: [Int?], at: Int) {
-  require is_run(steps, last, floats), 0 <= at <= steps.size
-  claim ieee.is_float(format_after(steps, at, last), floats[at])
-
-  prove at == 0
-    or ieee.rounds_to(
-      format_after(steps, at, last),
-      steps[at - 1].applied(floats[at - 1]),
-      floats[at],
-    )
 }
 
 proof fn steps_back(steps: [Step], last: Format, at: Int, inputs: FloatSet, results: FloatSet) {
@@ -79,7 +66,6 @@ proof fn steps_back(steps: [Step], last: Format, at: Int, inputs: FloatSet, resu
       inputs.includes(floats[at]) == results.includes(floats[at + 1])
     }
   } by {
-    a_run_has_floats(steps, last, floats, at)
     gives_a_valid_result(steps[at], floats[at])
     float_set.catches_what_it_includes(results, steps[at].applied(floats[at]), floats[at + 1])
   }
@@ -103,8 +89,6 @@ proof fn source_comes_next(
 
   if sources.size > 0 {
     spec last = sources[sources.size - 1].last
-    prove covers(sources, last)
-    prove is_rank(step.input, last)
     spec exact = step.applied(Int(last))
     gives_a_valid_result(step, Int(last))
     prove every earlier in 0..at {
@@ -112,8 +96,6 @@ proof fn source_comes_next(
     } by {
       if is_rising {
         ieee.reaches_lower(output, exact, targets[earlier].last + 1, targets[at].first)
-      } else {
-        ieee.reaches_lower(output, exact, targets[at].last + 1, targets[earlier].first)
       }
     }
   }
@@ -142,13 +124,6 @@ proof fn one_more_source(
   ranges.within_by_points(after, -1 - highest_rank(step.input), highest_rank(step.input))
 }
 
-proof fn line_keeps_nan(step: Step, is_rising: Bool) {
-  require step.is_sloping_line(is_rising)
-  claim every float: Int? { (step.applied(float) is :nan) == (float is none) } by {
-    unfold step.applied(float)
-  }
-}
-
 // Every finite float is short, so it can be compared with a root.
 proof fn compares_with_root(step: Step, sign: Sign, target: Int, root: Int, rank: Int) {
   spec size = ieee.signed_size(step.input, rank)
@@ -159,7 +134,6 @@ proof fn compares_with_root(step: Step, sign: Sign, target: Int, root: Int, rank
   claim scale.have_same_sign(size - root, step.operation.overshoot(sign, target, size))
 
   spec magnitude = ieee.magnitude(rank)
-  ieee.size_in_parts(step.input, magnitude)
   spec short = Dyadic {
     significand: scale.signed_by(rank, ieee.significand_of(step.input, magnitude)),
     exponent: ieee.exponent_of(step.input, magnitude),
@@ -209,10 +183,6 @@ proof fn zeros_give_zeros(step: Step, is_rising: Bool, output: Format) {
   claim step.applied(-1) == :zero(is_rising) or step.applied(0) == :zero(not is_rising)
 
   ieee.kind_of(0.0)
-  ieee.kind_of(-0.0)
-  unfold step.applied(-1)
-  unfold step.applied(0)
-  ieee.midpoint_splits(output, 0, 0)
   ieee.sizes_at_the_ends(step.input)
   compares_with_root(step, :positive, 0, 0, 0)
 }
@@ -230,7 +200,6 @@ proof fn root_splits_magnitudes(step: Step, sign: Sign, output: Format, rank: In
       and (reaches(output, step.applied(rank_of(sign, magnitude)), rank) == is_rising)
         == is_past(ieee.size(step.input, magnitude), root, tie_crosses(rank, is_rising))
   } by {
-    result_for_size(step, sign, magnitude)
     compares_with_root(step, sign, target, root, magnitude)
     overshoot_decides(step.operation, sign, target, ieee.size(step.input, magnitude))
   }
@@ -245,9 +214,6 @@ proof fn never_crosses(step: Step, sign: Sign, output: Format, rank: Int) {
 
   claim every magnitude in 1..highest_rank(step.input) {
     reaches(output, step.applied(rank_of(sign, magnitude)), rank) == (slope is :falling)
-  } by {
-    result_for_size(step, sign, magnitude)
-    overshoot_decides(step.operation, sign, target, ieee.size(step.input, magnitude))
   }
 }
 
@@ -255,9 +221,6 @@ proof fn slope_gives_numbers(step: Step, sign: Sign) {
   require step.operation.true_slope(sign) is not :flat
   claim every magnitude in 1..highest_rank(step.input) {
     step.applied(rank_of(sign, magnitude)) is not :nan
-  } by {
-    result_for_size(step, sign, magnitude)
-    overshoot_decides(step.operation, sign, 0, ieee.size(step.input, magnitude))
   }
 }
 
@@ -267,21 +230,8 @@ proof fn results_are_flat(step: Step, sign: Sign) {
   claim every magnitude in 1..highest_rank(step.input) {
     step.applied(rank_of(sign, magnitude)) == step.operation.applied(value_of(sign.factor))
   } by {
-    result_for_size(step, sign, magnitude)
     flat_gives_one_result(step.operation, sign, ieee.size(step.input, magnitude))
   }
-}
-
-proof fn result_for_size(step: Step, sign: Sign, magnitude: Int) {
-  spec size = ieee.size(step.input, magnitude)
-
-  require 0 < magnitude < highest_rank(step.input)
-
-  claim size > 0,
-    step.applied(rank_of(sign, magnitude)) == step.operation.applied(:number(sign.applied(size)))
-
-  unfold step.applied(rank_of(sign, magnitude))
-  ieee.sizes_are_in_order(step.input, 0, magnitude)
 }
 
 proof fn results_at_the_ends(step: Step, sign: Sign) {
@@ -291,10 +241,4 @@ proof fn results_at_the_ends(step: Step, sign: Sign) {
   claim zero is :zero(_), step.applied(rank_of(sign, 0)) == step.operation.applied(zero)
   claim infinity is :infinite(_),
     step.applied(rank_of(sign, highest_rank(step.input))) == step.operation.applied(infinity)
-
-  ieee.kind_of(sign.factor * 0.0)
-  ieee.kind_of(sign.factor * F64.infinity())
-  prove zero == :zero(sign is :negative) and infinity == :infinite(sign is :negative)
-  unfold step.applied(rank_of(sign, 0))
-  unfold step.applied(rank_of(sign, highest_rank(step.input)))
 }
