@@ -67,22 +67,35 @@ Solving a chain like the one above takes about 0.4 microseconds. These are nanos
 
 A large array goes as fast as memory can supply it. A longer chain costs no more to screen, but more ranges do. Most answers have a few, though each `abs` can double them. `screen` and `count` each read the whole array, so if you need both of a large one, count the `BitSet` that `screen` returns.
 
+Solving also takes twice the time and memory for each `abs` that doubles the ranges, even if the raw type is too narrow for them to show in the answer. A chain that folds its value 22 times takes a second and 240 MB, and one with 30 folds would need about 60 GB.
+
 An array of 128 KB or more is shared among the cores, and `STET_CORES=1` keeps it on one. A call that has to wake the other cores pays about 5 microseconds for it. Any program that screens or counts also gets Stet's runtime for threads, which adds about 1 MB to its file and 0.6 MB to its memory.
 
 bench/rig/main.stet times a whole rig of 2,000 channels and five long recordings, whose 2 GB of readings are screened and counted in about 0.14 seconds. bench/shapes/main.stet times tiny arrays, and answers with many ranges.
 
 ## What's proved, and what's tested
 These are proved, for all twelve raw types:
-- An answer's ranges ascend, never overlap or touch, and stay within the raw type's limits.
-- `has` is true exactly for the readings in the ranges, and `is_empty` exactly when there are none. Each type's limits, and taking a float's bits, are only tested.
+- **The ranges hold exactly the readings that the chain passes,** and so are empty if it passes none. That's for chains of any length in all four float types, with any constants and limit, and covers ties, subnormals, overflow, both zeros, infinities and NaNs. It's the claim on `Chain.passing`, and where it stops is listed below.
+- An answer's ranges ascend, never overlap or touch, and hold only values of the raw type. Each set of floats on the way there is in order too, and within its format.
+- `has` is true exactly for the readings whose value, or a float's `bits()`, is in the ranges, and `is_empty` exactly when there are no ranges.
+- `screen` gives exactly the positions of the readings that `has` accepts, and `count` gives how many there are, for any array and any number of ranges, on one core or several.
 - `union`, `intersection` and `complement` have exactly the readings that are in either answer, in both, and not in the answer.
+- `passing`, and each method in the table of answers, always ends and never panics. That doesn't cover running out of memory (see Speed).
 
-These are only tested:
-- **The ranges hold exactly the readings that the chain passes,** and so are empty if it passes none. Generated chains are run forward on real floats, on every reading of 8 or 16 bits, and for wider types around the ends of each range and at random. Each step is also tried with zeros, infinities, NaN, and the largest and smallest floats as its constants and limit. Three chains are checked on all 2^32 readings.
-- `screen` and `count` agree with `has`. That's also tried in a built program, with real vectors and several cores, for every raw type and on up to 50 million readings.
-- No chain makes the package panic. Its integer arithmetic is checked for overflow at run time, wherever that isn't proved.
+The first of those proofs takes three things as given, which are only tested (tests/model.tests):
+- **Real floats behave as solver/ieee.stet says.** That's a model of IEEE 754 in exact arithmetic, which shares only the widths of each format's fields with the solver. It's compared with real floats on zeros, infinities and NaN, at each format's extremes, and along generated chains.
+- **A chain records the steps that you asked for,** as when `subtract(c)` becomes `x * 1 + -c`. The proof starts from the recorded steps.
+- **An F32, F16 or BF16 constant or limit keeps its value** when the chain stores it as an F64.
+
+The whole package is also tested without the model:
+- Generated chains are run forward on real floats. Those of up to five steps are tried on every reading of 8 or 16 bits. Those of up to 100 steps, and some that make dozens of ranges, are tried for every raw type around the ends of each range and at random. Each step is also tried with zeros, infinities, NaN, and the largest and smallest floats as its constants and limit.
+- The proofs are about the source, so the scripts in test/ try built programs, with real vectors and several cores. They check three chains on all 2^32 readings, screen every raw type around the ends of up to 1,000 ranges, and screen arrays of up to 50 million readings.
+
+Proving it all from nothing takes about four minutes on four cores. A release of a program that uses the package proves a part again, which adds about 15 seconds the first time.
 
 ## How it works
-The comparison becomes a set of floats (solver/float_set.stet). For each step, from the last to the first, solver/format.stet finds the real numbers at which rounding enters and leaves each range of the set, and solver/step.stet solves for the inputs that reach them. solver/dyadic.stet does that arithmetic in 128-bit integers.
+The comparison becomes a set of floats (solver/float_set.stet). For each step, from the last to the first, solver/format.stet finds the real numbers at which rounding enters and leaves each range of the set, solver/operation.stet solves for the inputs that reach them, and solver/step.stet makes those the next set. solver/dyadic.stet does that arithmetic in 128-bit integers.
 
 screening.stet compares 64 readings at a time with the ranges, or with the gaps between them if there are fewer of those.
+
+The lemmas are in proofs/ and solver/proofs/. To read a file without its proofs, use `stet doc FILE --code`.
