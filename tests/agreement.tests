@@ -3,6 +3,8 @@
 import half { BF16, F16 }
 import preimage { Range }
 import random { Rng }
+import tasks
+import ./folds { little_memory }
 import ./plain { Comparison, Operator, Precision, Program, Step, Value }
 import ./programs { any_long_program, any_program, are_apart, extremes, one_of, solved }
 
@@ -52,6 +54,11 @@ fn RawType.reading(self, code: i128, precision: Precision) -> F64 {
     :bf16 => precision.round(BF16.from_bits(u16(code)).to_f32())
     else => precision.round_integer(code)
   }
+}
+
+fn RawType.code_of(self, number: u8) -> i128 {
+  precision = Precision.from_name(@name) else return number
+  precision.bits(F64(number))
 }
 
 // Some codes are made short, which gives small integers and subnormal floats.
@@ -139,6 +146,36 @@ test "generated steps agree when they're followed by folds that make many ranges
   }
 
   expect_agreement_around(raw, Program { ..head, steps, limit: 0.0 }, [witness])
+}
+
+// These folds make far more stripes than memory could hold, but the readings land in only a few
+// hundred of them. That's because they're integers, or have been narrowed to a BF16 near 128.
+test "any number of folds is solved in a little memory, if few readings differ" (seed: u64) {
+  var rng = random.new(seed)
+  raw = one_of(edit rng, RawType.all)
+  start = one_of(edit rng, Precision.all)
+  coarseness = if raw is :f64 | :f32 | :f16 | :bf16 { Precision.bf16 } else { start }
+  var width = 20.0 + 30.0 * rng.float()
+  var steps: List<Step> = [
+    :convert(coarseness),
+    :compute(:add, 128.0, 0.0),
+    :convert(:f64),
+    :compute(:subtract, 138.0 + rng.float(), 0.0),
+  ]
+  for _ in 0..rng.between(24, 48) {
+    scale = one_of(edit rng, [1.0, -1.0, 2.0, 1.0 + rng.float()])
+    steps.extend([
+      :compute(one_of(edit rng, [Operator.subtract, :subtract_from]), width, 0.0),
+      :compute(:multiply, scale, 0.0),
+      :compute(:abs, 0.0, 0.0),
+    ])
+
+    width *= scale.abs() / 2.0
+  }
+
+  program = Program { start, steps, comparison: one_of(edit rng, Comparison.all), limit: width }
+  codes = List.filled_by(127, number => raw.code_of(u8(number)))
+  tasks.isolated(limits: little_memory, () => expect_agreement_around(raw, program, codes))
 }
 
 test "every step agrees with every extreme constant and limit" {

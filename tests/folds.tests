@@ -3,7 +3,7 @@
 import preimage { Chain }
 import tasks
 
-const little_memory = tasks.Limits { memory: 32 << 20 }
+pub const little_memory = tasks.Limits { memory: 32 << 20 }
 
 test "40 folds of a u8 are solved in a little memory" {
   widths = List.filled_by(40, fold => F64(100.3).ldexp(-fold))
