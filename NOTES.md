@@ -3,7 +3,7 @@
 ## Open questions
 - SPEC.md doesn't name a rounding mode. Every step is taken to round as IEEE 754 does by default: to the nearest float, with ties to even, and with subnormals kept. Does any user's software flush subnormals to zero, or narrow by truncating? Its boundaries could differ.
 - SPEC.md doesn't say whether a raw reading is an integer or a float, so both are accepted. The ranges of a raw float are of its bit patterns, read as unsigned integers.
-- Does anyone need a chain that folds its value with `abs` more than about 25 times? Each fold can double the solver's ranges, so such a chain can run out of memory, which breaks rule 6. For a wide raw type the answer itself may be that large, so the only cure there would be to refuse the chain, and SPEC.md has no refusals.
+- Does anyone need to fold a reading of 32 or 64 bits with `abs` more than about 25 times? If the folds part the readings into many millions of stretches (see README.md), solving can run out of memory, which breaks rule 6. The answer itself may be that large, so the only full cure would be to refuse such a chain, and SPEC.md has no refusals.
 
 ## What must always hold
 1. A reading is inside my ranges exactly when my original chain would pass it, even if it falls on a tie, underflows or overflows.

@@ -67,7 +67,7 @@ Solving a chain like the one above takes about 0.4 microseconds. These are nanos
 
 A large array goes as fast as memory can supply it. A longer chain costs no more to screen, but more ranges do. Most answers have a few, though each `abs` can double them. `screen` and `count` each read the whole array, so if you need both of a large one, count the `BitSet` that `screen` returns.
 
-Solving also takes twice the time and memory for each `abs` that doubles the ranges, even if the raw type is too narrow for them to show in the answer. A chain that folds its value 22 times takes a second and 240 MB, and one with 30 folds would need about 60 GB.
+Each `abs` folds the chain's value, which can also double the time and memory for solving. Past about 16 such folds, the cost goes instead by the number of *stretches*, which are runs of readings that have the same sign at every fold. Each takes up to about 5 KB, and a time that grows with the folds times the steps. With 40 folds, a u8 takes 0.1 seconds and 20 MB, and a u16 up to 7 seconds and 230 MB. A wider type can have far more stretches: 22 folds of an F64 give two million ranges in 4 seconds and 260 MB, and 30 would need about 60 GB.
 
 An array of 128 KB or more is shared among the cores, and `STET_CORES=1` keeps it on one. A call that has to wake the other cores pays about 5 microseconds for it. Any program that screens or counts also gets Stet's runtime for threads, which adds about 1 MB to its file and 0.6 MB to its memory.
 
@@ -89,12 +89,13 @@ The first of those proofs takes three things as given, which are only tested (te
 
 The whole package is also tested without the model:
 - Generated chains are run forward on real floats. Those of up to five steps are tried on every reading of 8 or 16 bits. Those of up to 100 steps, and some that make dozens of ranges, are tried for every raw type around the ends of each range and at random. Each step is also tried with zeros, infinities, NaN, and the largest and smallest floats as its constants and limit.
-- The proofs are about the source, so the scripts in test/ try built programs, with real vectors and several cores. They check three chains on all 2^32 readings, screen every raw type around the ends of up to 1,000 ranges, and screen arrays of up to 50 million readings.
+- Chains of 24 to 48 folds with few stretches are solved within 32 MB, for every raw type. No limit on time or memory is proved.
+- The proofs are about the source, so the scripts in test/ try built programs, with real vectors and several cores. They check three chains on all 2^32 readings, screen every raw type around the ends of up to 1,000 ranges, screen arrays of up to 50 million readings, and solve chains with tens of thousands of stretches.
 
 Proving it all from nothing takes about four minutes on four cores. A release of a program that uses the package proves a part again, which adds about 15 seconds the first time.
 
 ## How it works
-The comparison becomes a set of floats (solver/float_set.stet). For each step, from the last to the first, solver/format.stet finds the real numbers at which rounding enters and leaves each range of the set, solver/operation.stet solves for the inputs that reach them, and solver/step.stet makes those the next set. solver/dyadic.stet does that arithmetic in 128-bit integers.
+The comparison becomes a set of floats (solver/float_set.stet). For each step, from the last to the first, solver/format.stet finds the real numbers at which rounding enters and leaves each range of the set, solver/operation.stet solves for the inputs that reach them, and solver/step.stet makes those the next set. solver/dyadic.stet does that arithmetic in 128-bit integers. solver/readings.stet turns the last set into readings, and solves a stretch at a time if the sets grow too large.
 
 screening.stet compares 64 readings at a time with the ranges, or with the gaps between them if there are fewer of those.
 

@@ -15,7 +15,8 @@ import ./solver/format { Format }
 import ./solver/ieee { relation, value_of }
 import ./solver/operation { Operation, conversion }
 import ./solver/ranges
-import ./solver/step { Step, format_after, work_backward }
+import ./solver/readings { Readings, usual_max_ranges }
+import ./solver/step { Step, format_after }
 
 // The types of raw reading: u8, i8, u16, i16, u32, i32, u64, Int, F64, F32, F16 and BF16.
 pub trait Raw = numbers.Raw
@@ -159,20 +160,14 @@ pub fn Chain.passing(self, test: Test<F>) -> Passing<R> {
     }
   }
 
-  inputs = work_backward(@steps, test.accepted())
   prove every code: Point, floats: List<Int?> {
-    if @is_run(code, floats) {
-      ieee.is_float(F.format, floats[@steps.size])
-        and (R.float_format is not none
-          or inputs.catches(ieee.integer(code)) == inputs.includes(floats[0]))
-    }
-  } by {
-    if R.float_format is none {
-      float_set.catches_what_it_includes(inputs, ieee.integer(code), floats[0])
-    }
+    if @is_run(code, floats) { ieee.is_float(F.format, floats[@steps.size]) }
   }
 
-  Passing<R>.within(if R.float_format is none { inputs.integers() } else { inputs.bit_patterns() })
+  all = Readings { codes: R.Code.values, are_floats: R.float_format is not none }
+  found = all.at_once(@steps, test.accepted(), usual_max_ranges)
+    else all.by_stretches(@steps, test.accepted(), usual_max_ranges)
+  Passing<R>.within(found)
 }
 
 // Adds a step whose result is rounded to Next.

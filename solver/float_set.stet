@@ -60,6 +60,16 @@ pub inline fn FloatSet.new(format: Format, take ranks: List<Range>, has_nan: Boo
   FloatSet { format, ranks, has_nan }
 }
 
+// The floats that have a minus sign, from minus infinity to -0.
+pub fn FloatSet.negatives(format: Format) -> FloatSet {
+  claim result.format == format
+  claim every float: Int? {
+    if ieee.is_float(format, float) { result.includes(float) == ((float else 0) < 0) }
+  }
+
+  FloatSet { format, ranks: [Range { first: format.lowest_rank(), last: -1 }], has_nan: false }
+}
+
 pub inline fn FloatSet.into_ranks(take self) -> List<Range> { take @ranks }
 
 // A comparison is true for some of the four ways in which a value can relate to the limit.

@@ -45,6 +45,18 @@ pub fn contains(ranges: [Range], point: Point) -> Bool {
   at < ranges.size and ranges[at].first <= point
 }
 
+// The end of the range that the point is in, or else of the gap that it's in.
+pub fn last_alike(ranges: [Range], point: Point) -> Point {
+  proved require is_canonical(ranges)
+  claim result >= point
+  claim every other: Point {
+    if point <= other <= result { covers(ranges, other) == covers(ranges, point) }
+  }
+
+  range = ranges.get(ranges.partition_point(range => range.last < point)) else return highest_point
+  if range.first <= point { range.last } else { range.first - 1 }
+}
+
 pub fn push_unless_empty(edit ranges: List<Range>, first: i128, last: i128) {
   proved require first > last or (lowest_point <= first and last <= highest_point)
   claim every point: Point {

@@ -58,14 +58,18 @@ pub spec fn offsets_fit(steps: [Step], last: Format) -> Bool {
   every at, step in steps { step.can_round_to(format_after(steps, at + 1, last)) }
 }
 
-// The inputs for which running all the steps gives one of the results.
-pub fn work_backward(steps: [Step], take results: FloatSet) -> FloatSet {
+// The inputs for which running all the steps gives one of the results. It's none if a step would be
+// given more than `max_ranges` to invert.
+pub fn work_backward(steps: [Step], take results: FloatSet, max_ranges: i128) -> FloatSet? {
   spec wanted = old results
 
-  claim result.format == format_after(steps, 0, wanted.format)
+  claim if max_ranges >= Size.max_items() { result is not none }
+  claim if result is some(inputs) { inputs.format == format_after(steps, 0, wanted.format) }
   claim every floats: List<Int?> {
-    if offsets_fit(steps, wanted.format) and is_run(steps, wanted.format, floats) {
-      result.includes(floats[0]) == wanted.includes(floats[steps.size])
+    if result is some(inputs)
+        and offsets_fit(steps, wanted.format)
+        and is_run(steps, wanted.format, floats) {
+      inputs.includes(floats[0]) == wanted.includes(floats[steps.size])
     }
   }
 
@@ -77,6 +81,7 @@ pub fn work_backward(steps: [Step], take results: FloatSet) -> FloatSet {
       }
     }
 
+    if set.ranks.size > max_ranges { return none }
     spec later = set
     set = step.preimage(set)
     proof steps_back(steps, wanted.format, at, set, later)
