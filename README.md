@@ -79,7 +79,7 @@ These are proved, for all twelve raw types:
 - An answer's ranges ascend, never overlap or touch, and hold only values of the raw type. Each set of floats on the way there is in order too, and within its format.
 - `has` is true exactly for the readings whose value, or a float's `bits()`, is in the ranges, and `is_empty` exactly when there are no ranges.
 - `screen` gives exactly the positions of the readings that `has` accepts, and `count` gives how many there are, for any array and any number of ranges, on one core or several.
-- `union`, `intersection` and `complement` have exactly the readings that are in either answer, in both, and not in the answer.
+- `union`, `intersection` and `complement` have exactly the readings that are in either answer, in both, and not in the answer. That goes for their ranges too, down to each NaN's bit pattern.
 - `passing`, and each method in the table of answers, always ends and never panics. That doesn't cover running out of memory (see Speed).
 
 The first of those proofs takes three things as given, which are only tested (tests/model.tests):

@@ -70,6 +70,9 @@ pub fn Passing.union(self, other: Passing<R>) -> Passing<R> {
   claim never panics
   claim terminates
   claim every raw: R { result.has(raw) == (@has(raw) or other.has(raw)) }
+  claim every point: Point {
+    covers(result.ranges, point) == (covers(@ranges, point) or covers(other.ranges, point))
+  }
 
   Passing<R>.within(@ranges + other.ranges)
 }
@@ -79,6 +82,9 @@ pub fn Passing.intersection(self, other: Passing<R>) -> Passing<R> {
   claim never panics
   claim terminates
   claim every raw: R { result.has(raw) == (@has(raw) and other.has(raw)) }
+  claim every point: Point {
+    covers(result.ranges, point) == (covers(@ranges, point) and covers(other.ranges, point))
+  }
 
   @complement().union(other.complement()).complement()
 }
@@ -88,6 +94,9 @@ pub fn Passing.complement(self) -> Passing<R> {
   claim never panics
   claim terminates
   claim every raw: R { result.has(raw) != @has(raw) }
+  claim every point: Point {
+    covers(result.ranges, point) == (R.Code.values.has(point) and not covers(@ranges, point))
+  }
 
   Passing<R>.within(sets.gaps(@ranges))
 }

@@ -125,3 +125,11 @@ test "the complement of a comparison has the undefined results" {
   expect "{root.passing(:at_least(3.0))}" == "[9..=127]"
   expect "{root.passing(:less(3.0)).complement()}" == "[-128..=-1, 9..=127]"
 }
+
+test "combined answers keep the bits of every NaN, which `has` can't tell apart" {
+  chain = Chain<F32, F32>.new()
+  (numbers, nans) = (chain.passing(:at_most(infinity)), chain.passing(:is_nan))
+  expect numbers.complement() == nans
+  expect numbers.union(nans).ranges == [Range { first: 0, last: 0xffff_ffff }]
+  expect chain.passing(:not_equal(1.0)).intersection(nans) == nans
+}
