@@ -83,3 +83,14 @@ pub proof fn a_float_goes_by_its_bits() {
   claim every raw: F16 { raw.code().as_point() == raw.bits() }
   claim every raw: BF16 { raw.code().as_point() == raw.bits() }
 }
+
+// The main claim takes each type's format from numbers.stet, just as the solver does.
+pub proof fn each_type_has_its_own_format() {
+  claim F64.format == :f64, F32.format == :f32, F16.format == :f16, BF16.format == :bf16
+  claim F64.float_format == F64.format, F32.float_format == F32.format
+  claim F16.float_format == F16.format, BF16.float_format == BF16.format
+  claim u8.float_format is none, i8.float_format is none
+  claim u16.float_format is none, i16.float_format is none
+  claim u32.float_format is none, i32.float_format is none
+  claim u64.float_format is none, Int.float_format is none
+}
