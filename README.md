@@ -85,7 +85,7 @@ These are proved, for all twelve raw types:
 The first of those proofs takes three things as given, which are only tested (tests/model.tests):
 - **Real floats behave as solver/ieee.stet says.** That's a model of IEEE 754 in exact arithmetic, which shares only the widths of each format's fields with the solver. It's compared with real floats on zeros, infinities and NaN, at each format's extremes, and along generated chains.
 - **A chain records the steps that you asked for,** as when `subtract(c)` becomes `x * 1 + -c`. The proof starts from the recorded steps.
-- **An F32, F16 or BF16 constant or limit keeps its value** when the chain stores it as an F64.
+- **An F32, F16 or BF16 constant or limit keeps its value** when the chain stores it as an F64. Every F16 and BF16 is tried.
 
 The whole package is also tested without the model:
 - Generated chains are run forward on real floats. Those of up to five steps are tried on every reading of 8 or 16 bits. Those of up to 100 steps, and some that make dozens of ranges, are tried for every raw type around the ends of each range and at random. Each step is also tried with zeros, infinities, NaN, and the largest and smallest floats as its constants and limit.

@@ -134,6 +134,19 @@ test "the model agrees with real floats at each format's extremes" {
   }
 }
 
+test "every 16-bit float keeps its value when it's widened" {
+  (precision, high) = (each(Precision.f16, :bf16), each(0..16))
+  for bits in high * 4096..(high + 1) * 4096 {
+    x: F64 = if precision is :f16 {
+      F16.from_bits(u16(bits)).to_f32()
+    } else {
+      BF16.from_bits(u16(bits)).to_f32()
+    }
+
+    expect precision.bits(widened(precision, x)) == bits or x.is_nan()
+  }
+}
+
 test "the model agrees with real floats along generated chains" (seed: u64) {
   var rng = random.new(seed)
   for _ in 0..20 {
