@@ -160,10 +160,6 @@ pub fn Chain.passing(self, test: Test<F>) -> Passing<R> {
     }
   }
 
-  prove every code: Point, floats: List<Int?> {
-    if @is_run(code, floats) { ieee.is_float(F.format, floats[@steps.size]) }
-  }
-
   all = Readings { codes: R.Code.values, are_floats: R.float_format is not none }
   found = all.at_once(@steps, test.accepted(), usual_max_ranges)
     else all.by_stretches(@steps, test.accepted(), usual_max_ranges)

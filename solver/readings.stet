@@ -103,8 +103,7 @@ pub fn Readings.by_stretches(
   var found = List<Range>(), next: i128 = @codes.first
   var allowed: i128 = 0, tried: i128 = max_ranges
   while next <= @codes.last {
-    invariant @codes.first <= next <= @codes.last + 1
-    invariant 0 <= allowed <= ranges_per_stretch * (next - @codes.first)
+    // The codes before `next` are solved, and no later one has been added.
     invariant @are_solved(steps, results, @codes.first, next - 1, found)
     invariant every code: Point {
       if covers(found, code) { code < next }
@@ -142,7 +141,6 @@ fn Readings.solve_stretch(
 
   var unfolded = copy steps, last = @codes.last
   for at, step in steps {
-    invariant first <= last <= @codes.last and unfolded.size == steps.size
     invariant every later in at..steps.size { identical(unfolded[later], steps[later]) }
     invariant @run_alike(steps, unfolded, results.format, first, last)
 

@@ -19,6 +19,7 @@ spec fn Readings.run_alike(
     }
 }
 
+// If the codes all reach a fold with one sign, multiplying by that sign can take its place.
 proof fn unfolds(
   readings: Readings,
   before: [Step],
@@ -47,7 +48,6 @@ proof fn unfolds(
 
   claim readings.run_alike(before, after, output, first, last)
 
-  ieee.holds_special_values(format_after(before, at + 1, output), -0.0)
   prove every code: Point, floats: List<Int?> {
     if first <= code <= last
         and offsets_fit(before, output)
@@ -55,10 +55,7 @@ proof fn unfolds(
       readings.is_run(after, output, code, floats)
     }
   } by {
-    prove offsets_fit(before[..at], before[at].input)
     prove readings.is_run(before[..at], before[at].input, code, floats[..at + 1])
-    prove ieee.is_float(before[at].input, floats[at])
-    prove (sign is :negative) == ((floats[at] else 0) < 0)
     abs_multiplies(
       before[at],
       after[at],
@@ -85,12 +82,9 @@ proof fn abs_multiplies(
 
   claim ieee.rounds_to(output, product.applied(float), rounded)
 
-  unfold fold.applied(float)
   unfold product.applied(float)
   ieee.kind_of(-0.0)
   prove value_of(sign.factor) == :number(sign.applied(scale.weight(0))) by {
-    unfold value_of(sign.factor)
-    unfold ieee.size(:f64, 0x3ff0_0000_0000_0000)
     scale.weight_ratio(-52, 0)
   }
 
