@@ -136,6 +136,21 @@ pub fn Chain.abs(take self) -> Chain<R, F> { @then(:abs) }
 // -x
 pub fn Chain.negate(take self) -> Chain<R, F> { @then(Operation.multiply(-1.0)) }
 
+// x rounded down to a whole number. In this and the next four, a result of zero has x's sign.
+pub fn Chain.floor(take self) -> Chain<R, F> { @then(:to_whole(:down)) }
+
+// x rounded up to a whole number.
+pub fn Chain.ceil(take self) -> Chain<R, F> { @then(:to_whole(:up)) }
+
+// x rounded toward zero, to a whole number.
+pub fn Chain.trunc(take self) -> Chain<R, F> { @then(:to_whole(:toward_zero)) }
+
+// The nearest whole number to x, with halves going away from zero.
+pub fn Chain.round(take self) -> Chain<R, F> { @then(:to_whole(:half_away)) }
+
+// The nearest whole number to x, with halves going to the even one.
+pub fn Chain.round_half_even(take self) -> Chain<R, F> { @then(:to_whole(:half_even)) }
+
 // Widens x, which is exact. Later constants and the limit are F64s.
 pub fn Chain.to_f64(take self) -> Chain<R, F64> { @then(conversion) }
 

@@ -133,3 +133,33 @@ test "combined answers keep the bits of every NaN, which `has` can't tell apart"
   expect numbers.union(nans).ranges == [Range { first: 0, last: 0xffff_ffff }]
   expect chain.passing(:not_equal(1.0)).intersection(nans) == nans
 }
+
+test "rounding to the digits on display moves the boundary" {
+  celsius = Chain<u16, F32>.new().multiply(0.01).subtract(40.0)
+  displayed = celsius.multiply(10.0).round().divide(10.0)
+  expect "{celsius.passing(:greater(25.3))}" == "[6531..=65535]"
+  expect "{displayed.passing(:greater(25.3))}" == "[6536..=65535]"
+  expect "{displayed.passing(:equal(30.7))}" == "[7065..=7074]"
+}
+
+test "each way of rounding has its own readings" {
+  quarters = Chain<i8, F32>.new().divide(4.0)
+  expect "{quarters.floor().passing(:equal(-2.0))}" == "[-8..=-5]"
+  expect "{quarters.ceil().passing(:equal(-2.0))}" == "[-11..=-8]"
+  expect "{quarters.trunc().passing(:equal(-2.0))}" == "[-11..=-8]"
+  expect "{quarters.round().passing(:equal(-2.0))}" == "[-9..=-6]"
+  expect "{quarters.round_half_even().passing(:equal(-2.0))}" == "[-10..=-6]"
+}
+
+test "a number that rounds to zero keeps its sign" {
+  quarters = Chain<i8, F64>.new().divide(4.0)
+  expect "{quarters.trunc().divide_into(1.0).passing(:equal(-F64.infinity()))}" == "[-3..=-1]"
+  expect quarters.floor().divide_into(1.0).passing(:equal(-F64.infinity())).ranges == []
+}
+
+test "the last float below a half rounds to zero" {
+  expect Chain<F64, F64>.new().round().passing(:equal(0.0)).ranges == [
+    Range { first: 0, last: 0x3fdf_ffff_ffff_ffff },
+    Range { first: 0x8000_0000_0000_0000, last: 0xbfdf_ffff_ffff_ffff },
+  ]
+}

@@ -18,6 +18,9 @@ pub spec type Unrounded = nan | infinite(Bool) | zero(Bool) | fraction(Int, Int)
 
 pub type Relation = less | equal | greater | unordered
 
+// The ways of rounding to a whole number.
+pub type Rounding = down | up | toward_zero | half_away | half_even
+
 pub spec fn highest_rank(format: Format) -> Int {
   claim 0x7c00 <= result <= 0x7ff0_0000_0000_0000
 
@@ -157,6 +160,29 @@ pub spec fn sqrt(x: Value) -> Unrounded {
 
 pub spec fn abs(x: Value) -> Unrounded {
   unchanged(if x.is_negative() { x.negated() } else { x })
+}
+
+pub spec fn to_whole(rounding: Rounding, x: Value) -> Unrounded {
+  :number(units) = x else return unchanged(x)
+  whole = whole_number(rounding, units)
+  if whole == 0 { :zero(x.is_negative()) } else { integer(whole) }
+}
+
+pub spec fn whole_number(rounding: Rounding, units: Int) -> Int {
+  opaque
+
+  one = weight(0)
+  below = units.floor_div(one)
+  rest = units - below * one
+  goes_up = match rounding {
+    :down => false
+    :up => rest > 0
+    :toward_zero => rest > 0 and units < 0
+    :half_away => 2 * rest > one or (2 * rest == one and units > 0)
+    :half_even => 2 * rest > one or (2 * rest == one and below % 2 != 0)
+  }
+
+  below + Int(goes_up)
 }
 
 // The float is the nearest to the result, or is the even one of the two nearest.

@@ -4,11 +4,20 @@ part proofs/operation
 
 import ./dyadic { Dyadic }
 import ./format { exact }
-import ./ieee { Unrounded, Value, kind_of, value_of }
+import ./ieee { Rounding, Unrounded, Value, kind_of, value_of }
 import ./scale { have_same_sign, signed_by, weight }
 
 // Adding, multiplying and converting are all cases of mul_add.
-pub type Operation = mul_add(F64, F64) | divide(F64) | divide_into(F64) | sqrt | abs
+pub type Operation =
+  | mul_add(F64, F64)
+  | divide(F64)
+  | divide_into(F64)
+  | sqrt
+  | abs
+  | to_whole(Rounding)
+
+// Only these have a slope, and can be solved for an exact result.
+pub spec fn Operation.is_arithmetic(self) -> Bool { self is not :to_whole(_) }
 
 // What the operation means.
 pub spec fn Operation.applied(self, x: Value) -> Unrounded {
@@ -18,6 +27,7 @@ pub spec fn Operation.applied(self, x: Value) -> Unrounded {
     :divide_into(dividend) => ieee.divide(value_of(dividend), x)
     :sqrt => ieee.sqrt(x)
     :abs => ieee.abs(x)
+    :to_whole(rounding) => ieee.to_whole(rounding, x)
   }
 }
 
@@ -37,6 +47,7 @@ pub type Slope = rising | falling | flat
 pub fn Operation.is_line(self) -> Bool { self is :mul_add(_, _) | :divide(_) }
 
 pub fn Operation.slope(self, sign: Sign) -> Slope {
+  proved require @is_arithmetic()
   claim result == @true_slope(sign)
 
   proof kinds_of_constants(self)
@@ -47,6 +58,7 @@ pub fn Operation.slope(self, sign: Sign) -> Slope {
     :divide_into(dividend) => slope_of(dividend, is_negated: sign is :positive)
     :sqrt => if sign is :positive { :rising } else { :flat }
     :abs => :rising
+    :to_whole(_) => never
   }
 }
 
@@ -84,6 +96,7 @@ pub inline fn Operation.solve(self, sign: Sign, target: Dyadic) -> Dyadic? {
     }
     :sqrt => if target.is_positive() { target.times(target) } else { dyadic.zero }
     :abs => target
+    :to_whole(_) => never
   }
 }
 
@@ -116,5 +129,6 @@ pub fn Operation.unrounded(self, input: F64) -> F64 {
     }
     :sqrt => if input < 0.0 { F64.nan() } else { input }
     :abs => input.abs()
+    :to_whole(_) => never
   }
 }

@@ -1,5 +1,6 @@
 import random
 import ./float_set { Relations }
+import ./ieee { Rounding }
 
 const constants = [0.0, -0.0, 1.0, -1.0, 0.5, -3.0, 7.0, -40.0, F64.infinity(), F64.nan()]
 
@@ -9,11 +10,12 @@ test "stretches give the same answer as working backward at once" (seed: u64, ac
   format = Format.all[rng.below(Format.all.size)]
   steps = List.filled_by(rng.below(12), _ => {
     (a, b) = (constants[rng.below(constants.size)], constants[rng.below(constants.size)])
-    operation: Operation = match rng.below(12) {
+    operation: Operation = match rng.below(14) {
       0 => :mul_add(a, b)
       1 => :divide_into(a)
       2 => :sqrt
       3..=6 => :mul_add(1.0, -F64(rng.below(20)))
+      7 | 8 => :to_whole(Rounding.all[rng.below(Rounding.all.size)])
       else => :abs
     }
 

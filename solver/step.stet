@@ -5,7 +5,8 @@
 // range of magnitudes, whose ends are where the exact result crosses two rounding boundaries.
 //
 // Most steps are straight lines, which rise or fall all the way from one infinity to the other.
-// Those are solved for both signs at once.
+// Those are solved for both signs at once. So is rounding to a whole number, which rises in stairs,
+// and counts as a line here.
 
 part proofs/step
 
@@ -16,6 +17,7 @@ import ./ieee { Unrounded, highest_rank, is_rank, reaches, value_of }
 import ./operation { Operation, Sign, Slope, flat_gives_one_result, overshoot_decides }
 import ./ranges { Point, Range, covers, is_canonical, merged, push_unless_empty }
 import ./scale { is_past }
+import ./whole
 
 // The constants are floats of the input's format. The result's format is that of the next step's
 // input, or of the limit.
@@ -94,6 +96,8 @@ fn Step.preimage(self, take results: FloatSet) -> FloatSet {
   claim result.format == @input
   claim if @can_round_to(old results.format) { @inverts(result, old results) }
 
+  if @operation is :to_whole(_) { return @invert_line(is_rising: true, results) }
+
   slope = @operation.slope(:positive)
   if slope is not :flat and @operation.is_line() {
     @invert_line(is_rising: slope is :rising, results)
@@ -104,7 +108,7 @@ fn Step.preimage(self, take results: FloatSet) -> FloatSet {
 
 // Only a NaN gives a NaN.
 fn Step.invert_line(self, is_rising: Bool, take results: FloatSet) -> FloatSet {
-  proved require @is_sloping_line(is_rising)
+  proved require @runs_one_way(is_rising)
   claim result.format == @input and @inverts(result, old results)
 
   (output, has_nan) = (results.format, results.has_nan)
@@ -118,7 +122,7 @@ fn Step.invert_line(self, is_rising: Bool, take results: FloatSet) -> FloatSet {
 inline fn Step.invert_ranges(self, is_rising: Bool, output: Format, edit ranks: List<Range>) {
   spec targets = old ranks
 
-  proved require @is_sloping_line(is_rising),
+  proved require @runs_one_way(is_rising),
     are_ranks(output, ranks),
     are_met_in_order(ranks, is_rising)
   claim is_canonical(ranks), are_ranks(@input, ranks)
@@ -147,7 +151,7 @@ inline fn Step.invert_ranges(self, is_rising: Bool, output: Format, edit ranks: 
 
 // The first rank whose result lands in the range, and the first after that whose result doesn't.
 inline fn Step.line_source(self, is_rising: Bool, output: Format, target: Range) -> (Int, Int) {
-  proved require @is_sloping_line(is_rising),
+  proved require @runs_one_way(is_rising),
     is_rank(output, target.first),
     is_rank(output, target.last)
   claim @is_source(is_rising, output, target, result.0, result.1)
@@ -160,7 +164,7 @@ inline fn Step.line_source(self, is_rising: Bool, output: Format, target: Range)
 // The first rank whose rounded result has risen to the given rank, or has fallen below it. That's
 // one past infinity if no input gets there.
 inline fn Step.line_crossing(self, is_rising: Bool, output: Format, rank: Int) -> Int {
-  proved require @is_sloping_line(is_rising), rank >= -1 - highest_rank(output)
+  proved require @runs_one_way(is_rising), rank >= -1 - highest_rank(output)
   claim @crosses_at(is_rising, output, rank, result)
 
   if rank == output.lowest_rank() or rank > output.infinity() {
@@ -168,6 +172,11 @@ inline fn Step.line_crossing(self, is_rising: Bool, output: Format, rank: Int) -
   }
 
   boundary = output.boundary_below(rank)
+  if @operation is :to_whole(rounding) {
+    if rank == 0 { return 0 }  // The result has the input's sign.
+    return whole.first_rank_past(rounding, @input, boundary.value, boundary.tie_rounds_up)
+  }
+
   root = @operation.solve(:positive, boundary.value) else never  // A line meets every target.
   proof root_splits_line(self, is_rising, output, rank, root.value())
   if rank != 0 or root.significand != 0 {
@@ -194,6 +203,7 @@ inline fn Step.gives_plus_zero(self, zero: F64) -> Bool {
 }
 
 fn Step.preimage_by_signs(self, results: FloatSet) -> FloatSet {
+  proved require @operation.is_arithmetic()
   claim result.format == @input
   claim if @can_round_to(results.format) { @inverts(result, results) }
 
@@ -220,6 +230,7 @@ inline fn push_mirrored(edit ranks: List<Range>, magnitudes: [Range]) {
 
 // The magnitudes of the inputs of one sign whose rounded results are in the set.
 fn Step.magnitudes(self, sign: Sign, results: FloatSet) -> List<Range> {
+  proved require @operation.is_arithmetic()
   claim ranges.is_within(result, 0, highest_rank(@input))
   claim if @can_round_to(results.format) {
     every magnitude in 0..highest_rank(@input) + 1 {

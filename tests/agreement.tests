@@ -6,7 +6,9 @@ import random { Rng }
 import tasks
 import ./folds { little_memory }
 import ./plain { Comparison, Operator, Precision, Program, Step, Value }
-import ./programs { any_long_program, any_program, are_apart, extremes, one_of, solved }
+import ./programs {
+  any_long_program, any_program, are_apart, extremes, near_whole_numbers, one_of, roundings, solved,
+}
 
 table RawType | bits: Int | is_signed: Bool {
   uint8       | 8         | false
@@ -196,6 +198,16 @@ test "every step agrees with every extreme constant and limit" {
         expect_agreement_around(raw, program, [])
         expect_agreement_around(raw, Program { ..program, comparison: :less }, [])
       }
+    }
+  }
+}
+
+test "rounding agrees around halves, and where the floats run out of fractions" {
+  (raw, start) = each((RawType.f64, Precision.f64), (:f32, :f32), (:f16, :f16), (:bf16, :bf16))
+  steps: List<Step> = [:compute(each(roundings), 0.0, 0.0)]
+  for limit in near_whole_numbers(start) {
+    for comparison in Comparison.all {
+      expect_agreement_around(raw, Program { start, steps, comparison, limit }, [start.bits(limit)])
     }
   }
 }

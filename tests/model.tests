@@ -10,7 +10,7 @@ import /solver/format { Format }
 import /solver/ieee { Relation, Unrounded, rounds_to, value_of }
 import /solver/ranges { Point }
 import ./plain { Operator, Precision, Value }
-import ./programs { any_program, extended, extremes, one_of }
+import ./programs { any_program, extended, extremes, near_whole_numbers, one_of, roundings }
 
 table format_of(precision: Precision) -> Format {
   :f64  => :f64
@@ -43,6 +43,11 @@ spec fn modeled(operator: Operator, x: ieee.Value, a: ieee.Value, b: ieee.Value)
     :divide_into => ieee.divide(a, x)
     :sqrt => ieee.sqrt(x)
     :abs => ieee.abs(x)
+    :floor => ieee.to_whole(:down, x)
+    :ceil => ieee.to_whole(:up, x)
+    :trunc => ieee.to_whole(:toward_zero, x)
+    :round => ieee.to_whole(:half_away, x)
+    :round_half_even => ieee.to_whole(:half_even, x)
   }
 }
 
@@ -131,6 +136,13 @@ test "the model agrees with real floats at each format's extremes" {
     _ = computed(precision, :mul_add, x, other, -x)
     _ = computed(precision, :divide, x, other, 0.0)
     _ = related(x, other)
+  }
+}
+
+test "the model rounds to whole numbers as real floats do" {
+  (precision, operator) = (each(Precision.all), each(roundings))
+  for x in landmarks + near_whole_numbers(precision) {
+    _ = computed(precision, operator, x, 0.0, 0.0)
   }
 }
 

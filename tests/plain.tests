@@ -15,6 +15,11 @@ pub type Operator =
   | divide_into
   | sqrt
   | abs
+  | floor
+  | ceil
+  | trunc
+  | round
+  | round_half_even
 
 // Values of every precision are carried in F64s. Only mul_add uses the second constant.
 pub type Step = compute(Operator, F64, F64) | convert(Precision)
@@ -80,6 +85,11 @@ fn Value.computed(self, operator: Operator, a: F64, b: F64) -> F64 {
     :divide_into => a / @number
     :sqrt => @number.sqrt()
     :abs => @number.abs()
+    :floor => @number.floor()
+    :ceil => @number.ceil()
+    :trunc => @number.trunc()
+    :round => @number.round()
+    :round_half_even => @number.round_half_even()
   }
 }
 

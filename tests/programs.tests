@@ -65,6 +65,22 @@ pub const extremes = [
   3.39e38,
 ]
 
+pub const roundings = [Operator.floor, :ceil, :trunc, :round, :round_half_even]
+
+// Whole numbers, halves and their neighbors, around zero and where each format runs out of
+// fractions.
+pub fn near_whole_numbers(precision: Precision) -> List<F64> {
+  var numbers = List<F64>()
+  for power in [0, 6, 7, 8, 9, 10, 11, 22, 23, 24, 51, 52, 53, 54, 63, 64] {
+    for quarters in -8..=8 {
+      size = precision.round(F64(1.0).ldexp(power) + F64(quarters) / 4.0)
+      numbers.extend([size, -size])
+    }
+  }
+
+  numbers
+}
+
 fn any_constant(edit rng: Rng, near: Value) -> F64 {
   size = match rng.below(10) {
     0 => one_of(edit rng, extremes)
@@ -141,6 +157,11 @@ pub fn extended<R: Raw, F: IeeeFloat>(
     :divide_into => chain.divide_into(a)
     :sqrt => chain.sqrt()
     :abs => chain.abs()
+    :floor => chain.floor()
+    :ceil => chain.ceil()
+    :trunc => chain.trunc()
+    :round => chain.round()
+    :round_half_even => chain.round_half_even()
   }
 }
 

@@ -8,7 +8,7 @@ pub spec fn Operation.offset(self) -> F64 {
   if self is :mul_add(_, offset) { offset } else { -0.0 }
 }
 
-// How the exact result changes as a finite input of this sign grows in size.
+// How the exact result of arithmetic changes as a finite input of this sign grows in size.
 pub spec fn Operation.true_slope(self, sign: Sign) -> Slope {
   gradient = match self {
     :mul_add(factor, offset) => if value_of(offset) is :nan | :infinite(_) {
@@ -20,6 +20,7 @@ pub spec fn Operation.true_slope(self, sign: Sign) -> Slope {
     :divide_into(dividend) => -sign.applied(value_of(dividend).units())
     :sqrt => Int(sign is :positive)
     :abs => 1
+    :to_whole(_) => 0
   }
 
   if gradient > 0 { :rising } else if gradient < 0 { :falling } else { :flat }
@@ -38,6 +39,7 @@ pub spec fn Operation.overshoot(self, sign: Sign, target: Int, size: Int) -> Int
       signed_by(target, size * target - sign.applied(value_of(dividend).units()) * weight(0))
     :sqrt => size * weight(0) - if target > 0 { target * target } else { 0 }
     :abs => size - target
+    :to_whole(_) => 0
   }
 }
 
@@ -56,9 +58,10 @@ pub spec fn Operation.never_meets(self, sign: Sign, target: Int) -> Bool {
 }
 
 pub spec fn Operation.is_special(self, input: F64) -> Bool {
-  value_of(input) is :zero(_) | :infinite(_)
-    or (input == 1.0 and @true_slope(:positive) is :flat)
-    or (input == -1.0 and @true_slope(:negative) is :flat)
+  @is_arithmetic()
+    and (value_of(input) is :zero(_) | :infinite(_)
+      or (input == 1.0 and @true_slope(:positive) is :flat)
+      or (input == -1.0 and @true_slope(:negative) is :flat))
 }
 
 pub proof fn overshoot_decides(operation: Operation, sign: Sign, target: Int, size: Int) {
@@ -77,7 +80,7 @@ pub proof fn overshoot_decides(operation: Operation, sign: Sign, target: Int, si
 }
 
 pub proof fn flat_gives_one_result(operation: Operation, sign: Sign, size: Int) {
-  require operation.true_slope(sign) is :flat, size > 0
+  require operation.is_arithmetic(), operation.true_slope(sign) is :flat, size > 0
   claim operation.applied(:number(sign.applied(size))) == operation.applied(value_of(sign.factor))
 }
 

@@ -9,6 +9,10 @@ spec fn Step.is_sloping_line(self, is_rising: Bool) -> Bool {
     and @operation.true_slope(:positive) == if is_rising { :rising } else { :falling }
 }
 
+spec fn Step.runs_one_way(self, is_rising: Bool) -> Bool {
+  @is_sloping_line(is_rising) or (is_rising and @operation is :to_whole(_))
+}
+
 // From the input `crossing` on, a line's results have risen to the rank, or have fallen below it.
 spec fn Step.crosses_at(self, is_rising: Bool, output: Format, rank: Int, crossing: Int) -> Bool {
   -1 - highest_rank(@input) <= crossing <= highest_rank(@input) + 1 and every input: Int {
@@ -225,7 +229,7 @@ proof fn slope_gives_numbers(step: Step, sign: Sign) {
 }
 
 proof fn results_are_flat(step: Step, sign: Sign) {
-  require step.operation.true_slope(sign) is :flat
+  require step.operation.is_arithmetic(), step.operation.true_slope(sign) is :flat
   claim step.operation.is_special(sign.factor)
   claim every magnitude in 1..highest_rank(step.input) {
     step.applied(rank_of(sign, magnitude)) == step.operation.applied(value_of(sign.factor))
