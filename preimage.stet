@@ -43,6 +43,7 @@ pub type Test<F: IeeeFloat> =
 // nearest float, with ties to even. In the comments below, x is the chain's value so far.
 pub type Chain<R: Raw, F: IeeeFloat> { steps: List<Step> }
   claim if R.float_format is some(format) { format_after(@steps, 0, F.format) == format }
+  claim every at, each_step in @steps { each_step.can_give(format_after(@steps, at + 1, F.format)) }
 
 // The floats are what the chain computes from the reading with this code, one step after another.
 internal spec fn Chain.is_run(self, code: Point, floats: [Int?]) -> Bool {
@@ -56,10 +57,12 @@ internal spec fn Chain.is_run(self, code: Point, floats: [Int?]) -> Bool {
     }
 }
 
-// The offsets and the limit are still floats of their own formats after they've been widened to
-// F64. That's always so, but the prover doesn't know how a subnormal is widened.
+// The offsets, the bounds and the limit are still floats of their own formats after they've been
+// widened to F64. That's always so, but the prover doesn't know how a subnormal is widened.
 spec fn Chain.is_widened_exactly(self, test: Test<F>) -> Bool {
-  step.offsets_fit(@steps, F.format) and ieee.holds(F.format, test.limit())
+  ieee.holds(F.format, test.limit()) and every at, each_step in @steps {
+    each_step.has_constants_of(format_after(@steps, at + 1, F.format))
+  }
 }
 
 spec fn Test.limit(self) -> F64 {
@@ -151,6 +154,28 @@ pub fn Chain.round(take self) -> Chain<R, F> { @then(:to_whole(:half_away)) }
 // The nearest whole number to x, with halves going to the even one.
 pub fn Chain.round_half_even(take self) -> Chain<R, F> { @then(:to_whole(:half_even)) }
 
+// The lesser of x and the bound, where -0 is less than +0. If either is a NaN, so is the result.
+pub fn Chain.min(take self, bound: F) -> Chain<R, F> { @then(:hold_to(:min(bound.as_f64()))) }
+
+// The greater of x and the bound, where -0 is less than +0. If either is a NaN, so is the result.
+pub fn Chain.max(take self, bound: F) -> Chain<R, F> { @then(:hold_to(:max(bound.as_f64()))) }
+
+// The lesser of x and the bound, or x if they compare equal. If one is a NaN, it's the other.
+pub fn Chain.min_ignoring_nan(take self, bound: F) -> Chain<R, F> {
+  @then(:hold_to(:min_ignoring_nan(bound.as_f64())))
+}
+
+// The greater of x and the bound, or x if they compare equal. If one is a NaN, it's the other.
+pub fn Chain.max_ignoring_nan(take self, bound: F) -> Chain<R, F> {
+  @then(:hold_to(:max_ignoring_nan(bound.as_f64())))
+}
+
+// First an x above `high` becomes `high`, and then a value below `low` becomes `low`. So a NaN
+// stays a NaN, a NaN bound is ignored, and if `low` is above `high` every number gives `low`.
+pub fn Chain.clamp(take self, low: F, high: F) -> Chain<R, F> {
+  @then(:hold_to(:clamp(low.as_f64(), high.as_f64())))
+}
+
 // Widens x, which is exact. Later constants and the limit are F64s.
 pub fn Chain.to_f64(take self) -> Chain<R, F64> { @then(conversion) }
 
@@ -183,6 +208,7 @@ pub fn Chain.passing(self, test: Test<F>) -> Passing<R> {
 
 // Adds a step whose result is rounded to Next.
 fn Chain.then<R, F, Next: IeeeFloat>(take self, operation: Operation) -> Chain<R, Next> {
+  proved require operation is not :hold_to(_) or Next.format == F.format
   claim never panics
 
   var steps = take @steps

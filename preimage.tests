@@ -163,3 +163,44 @@ test "the last float below a half rounds to zero" {
     Range { first: 0x8000_0000_0000_0000, last: 0xbfdf_ffff_ffff_ffff },
   ]
 }
+
+test "the readings past a clamp pass or fail with its bound" {
+  humidity = Chain<u16, F32>.new().multiply(125.0).divide(65536.0).subtract(6.0).clamp(0.0, 100.0)
+  expect "{humidity.passing(:at_least(100.0))}" == "[55575..=65535]"
+  expect "{humidity.passing(:equal(0.0))}" == "[0..=3145]"
+  expect humidity.passing(:greater(100.0)).ranges == []
+}
+
+test "a clamp's low bound wins, and a NaN bound is ignored" {
+  chain = Chain<u8, F32>.new()
+  expect "{chain.clamp(20.0, 10.0).passing(:equal(20.0))}" == "[0..=255]"
+  expect "{chain.clamp(F32.nan(), 10.0).passing(:equal(10.0))}" == "[10..=255]"
+}
+
+test "max keeps a NaN, and max_ignoring_nan replaces it" {
+  root = Chain<i16, F32>.new().subtract(100.0).sqrt()
+  expect "{root.max(0.0).passing(:less(2.0))}" == "[100..=103]"
+  expect "{root.max(0.0).passing(:is_nan)}" == "[-32768..=99]"
+  expect "{root.max_ignoring_nan(0.0).passing(:less(2.0))}" == "[-32768..=103]"
+  expect root.max_ignoring_nan(0.0).passing(:is_nan).ranges == []
+}
+
+test "every raw NaN passes with the bound that replaces it" {
+  (chain, one) = (Chain<F16, F16>.new(), F16.from_f32(1.0))
+  expect chain.min(one).passing(:equal(one)).ranges == [Range { first: 0x3c00, last: 0x7c00 }]
+  expect chain.min_ignoring_nan(one).passing(:equal(one)).ranges
+    == [Range { first: 0x3c00, last: 0x7fff }, Range { first: 0xfc01, last: 0xffff }]
+}
+
+fn minus_zeros(chain: Chain<i8, F32>) -> Text {
+  "{chain.divide_into(1.0).passing(:equal(-infinity))}"
+}
+
+test "only min and max replace one zero with the other" {
+  chain = Chain<i8, F32>.new()
+  expect minus_zeros(chain.min(-0.0)) == "[0..=127]"
+  expect minus_zeros(chain.min_ignoring_nan(-0.0)) == "[1..=127]"
+  expect minus_zeros(chain.clamp(-0.0, -0.0)) == "[-128..=-1, 1..=127]"
+  expect minus_zeros(chain.negate().max(0.0)) == "[]"
+  expect minus_zeros(chain.negate().max_ignoring_nan(0.0)) == "[0..=0]"
+}

@@ -185,6 +185,38 @@ pub spec fn whole_number(rounding: Rounding, units: Int) -> Int {
   below + Int(goes_up)
 }
 
+// In these two, -0 is less than +0.
+pub spec fn minimum(x: Value, y: Value) -> Value {
+  match relation(x, y) {
+    :less => x
+    :equal => if x.is_negative() { x } else { y }
+    :greater => y
+    :unordered => :nan
+  }
+}
+
+pub spec fn maximum(x: Value, y: Value) -> Value {
+  match relation(x, y) {
+    :less => y
+    :equal => if x.is_negative() { y } else { x }
+    :greater => x
+    :unordered => :nan
+  }
+}
+
+pub spec fn min_ignoring_nan(x: Value, y: Value) -> Value {
+  if x is :nan or relation(x, y) is :greater { y } else { x }
+}
+
+pub spec fn max_ignoring_nan(x: Value, y: Value) -> Value {
+  if x is :nan or relation(x, y) is :less { y } else { x }
+}
+
+pub spec fn clamp(x: Value, low: Value, high: Value) -> Value {
+  lowered = if relation(x, high) is :greater { high } else { x }
+  if relation(lowered, low) is :less { low } else { lowered }
+}
+
 // The float is the nearest to the result, or is the even one of the two nearest.
 pub spec fn rounds_to(format: Format, exact: Unrounded, float: Int?) -> Bool {
   rank = float else return exact is :nan

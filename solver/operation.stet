@@ -2,6 +2,7 @@
 
 part proofs/operation
 
+import ./bounds { Bounds }
 import ./dyadic { Dyadic }
 import ./format { exact }
 import ./ieee { Rounding, Unrounded, Value, kind_of, value_of }
@@ -15,9 +16,10 @@ pub type Operation =
   | sqrt
   | abs
   | to_whole(Rounding)
+  | hold_to(Bounds)
 
 // Only these have a slope, and can be solved for an exact result.
-pub spec fn Operation.is_arithmetic(self) -> Bool { self is not :to_whole(_) }
+pub spec fn Operation.is_arithmetic(self) -> Bool { self is not :to_whole(_) | :hold_to(_) }
 
 // What the operation means.
 pub spec fn Operation.applied(self, x: Value) -> Unrounded {
@@ -28,6 +30,7 @@ pub spec fn Operation.applied(self, x: Value) -> Unrounded {
     :sqrt => ieee.sqrt(x)
     :abs => ieee.abs(x)
     :to_whole(rounding) => ieee.to_whole(rounding, x)
+    :hold_to(bounds) => ieee.unchanged(bounds.applied(x))
   }
 }
 
@@ -58,7 +61,7 @@ pub fn Operation.slope(self, sign: Sign) -> Slope {
     :divide_into(dividend) => slope_of(dividend, is_negated: sign is :positive)
     :sqrt => if sign is :positive { :rising } else { :flat }
     :abs => :rising
-    :to_whole(_) => never
+    :to_whole(_) | :hold_to(_) => never
   }
 }
 
@@ -96,7 +99,7 @@ pub inline fn Operation.solve(self, sign: Sign, target: Dyadic) -> Dyadic? {
     }
     :sqrt => if target.is_positive() { target.times(target) } else { dyadic.zero }
     :abs => target
-    :to_whole(_) => never
+    :to_whole(_) | :hold_to(_) => never
   }
 }
 
@@ -129,6 +132,6 @@ pub fn Operation.unrounded(self, input: F64) -> F64 {
     }
     :sqrt => if input < 0.0 { F64.nan() } else { input }
     :abs => input.abs()
-    :to_whole(_) => never
+    :to_whole(_) | :hold_to(_) => never
   }
 }

@@ -13,7 +13,7 @@ import ./ieee { value_of }
 import ./operation { Operation, Sign }
 import ./ranges { Point, Range, covers, merged }
 import ./scale
-import ./step { Step, format_after, offsets_fit, work_backward }
+import ./step { Step, format_after, formats_fit, work_backward }
 
 // This many ranges take about 20 MB and 40 ms, and it takes about 16 folds to make them.
 pub const usual_max_ranges = 1 << 16
@@ -57,7 +57,7 @@ pub spec fn Readings.are_solved(
 ) -> Bool {
   every code: Point, floats: List<Int?> {
     if first <= code <= last
-        and offsets_fit(steps, results.format)
+        and formats_fit(steps, results.format)
         and @is_run(steps, results.format, code, floats) {
       covers(found, code) == results.includes(floats[steps.size])
     }

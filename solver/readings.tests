@@ -1,4 +1,5 @@
 import random
+import ./bounds { Bounds }
 import ./float_set { Relations }
 import ./ieee { Rounding }
 
@@ -10,12 +11,21 @@ test "stretches give the same answer as working backward at once" (seed: u64, ac
   format = Format.all[rng.below(Format.all.size)]
   steps = List.filled_by(rng.below(12), _ => {
     (a, b) = (constants[rng.below(constants.size)], constants[rng.below(constants.size)])
-    operation: Operation = match rng.below(14) {
+    operation: Operation = match rng.below(16) {
       0 => :mul_add(a, b)
       1 => :divide_into(a)
       2 => :sqrt
       3..=6 => :mul_add(1.0, -F64(rng.below(20)))
       7 | 8 => :to_whole(Rounding.all[rng.below(Rounding.all.size)])
+      9 | 10 => :hold_to(
+        [
+          Bounds.min(a),
+          :max(a),
+          :min_ignoring_nan(a),
+          :max_ignoring_nan(a),
+          :clamp(a, b),
+        ][rng.below(5)]
+      )
       else => :abs
     }
 

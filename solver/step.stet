@@ -38,8 +38,21 @@ spec fn Step.inverts(self, inputs: FloatSet, results: FloatSet) -> Bool {
 }
 
 // An offset has the type of the sum, and a conversion's is -0, which every format has.
+pub spec fn Step.has_constants_of(self, output: Format) -> Bool {
+  if @operation is :hold_to(bounds) {
+    bounds.fit(output)
+  } else {
+    ieee.holds(output, @operation.offset())
+  }
+}
+
+// Holding a value to bounds keeps its format.
+pub spec fn Step.can_give(self, output: Format) -> Bool {
+  @operation is not :hold_to(_) or output == @input
+}
+
 pub spec fn Step.can_round_to(self, output: Format) -> Bool {
-  ieee.holds(output, @operation.offset())
+  @has_constants_of(output) and @can_give(output)
 }
 
 // The format of the value after this many steps.
@@ -56,7 +69,7 @@ pub spec fn is_run(steps: [Step], last: Format, floats: [Int?]) -> Bool {
     }
 }
 
-pub spec fn offsets_fit(steps: [Step], last: Format) -> Bool {
+pub spec fn formats_fit(steps: [Step], last: Format) -> Bool {
   every at, step in steps { step.can_round_to(format_after(steps, at + 1, last)) }
 }
 
@@ -69,7 +82,7 @@ pub fn work_backward(steps: [Step], take results: FloatSet, max_ranges: i128) ->
   claim if result is some(inputs) { inputs.format == format_after(steps, 0, wanted.format) }
   claim every floats: List<Int?> {
     if result is some(inputs)
-        and offsets_fit(steps, wanted.format)
+        and formats_fit(steps, wanted.format)
         and is_run(steps, wanted.format, floats) {
       inputs.includes(floats[0]) == wanted.includes(floats[steps.size])
     }
@@ -78,7 +91,7 @@ pub fn work_backward(steps: [Step], take results: FloatSet, max_ranges: i128) ->
   var set = results
   for at, step in reverse steps {
     invariant every floats: List<Int?> {
-      if offsets_fit(steps, wanted.format) and is_run(steps, wanted.format, floats) {
+      if formats_fit(steps, wanted.format) and is_run(steps, wanted.format, floats) {
         set.includes(floats[at]) == wanted.includes(floats[steps.size])
       }
     }
@@ -96,6 +109,7 @@ fn Step.preimage(self, take results: FloatSet) -> FloatSet {
   claim result.format == @input
   claim if @can_round_to(old results.format) { @inverts(result, old results) }
 
+  if @operation is :hold_to(bounds) { return bounds.preimage(@input, results) }
   if @operation is :to_whole(_) { return @invert_line(is_rising: true, results) }
 
   slope = @operation.slope(:positive)
@@ -106,8 +120,9 @@ fn Step.preimage(self, take results: FloatSet) -> FloatSet {
   }
 }
 
-// Only a NaN gives a NaN.
-fn Step.invert_line(self, is_rising: Bool, take results: FloatSet) -> FloatSet {
+// Only a NaN gives a NaN. This uses no vectors, but `simd` gets it a newer processor's shifts and
+// bit counts, without which solving takes a tenth longer.
+simd fn Step.invert_line(self, is_rising: Bool, take results: FloatSet) -> FloatSet {
   proved require @runs_one_way(is_rising)
   claim result.format == @input and @inverts(result, old results)
 

@@ -180,11 +180,41 @@ test "any number of folds is solved in a little memory, if few readings differ" 
   tasks.isolated(limits: little_memory, () => expect_agreement_around(raw, program, codes))
 }
 
+// Rounding to a grid that's finer than the stripes, and bounds near their edge, leave most stripes.
+test "rounding and bounds among many folds are solved in a little memory" (seed: u64) {
+  var rng = random.new(seed)
+  raw = one_of(edit rng, RawType.all)
+  var width = (20.0 + 30.0 * rng.float()) * 1e12
+  var steps: List<Step> = [
+    :compute(one_of(edit rng, [Operator.max, :max_ignoring_nan]), 3.0, 0.0),
+    :compute(:clamp, 0.0, 60.0),
+    :compute(one_of(edit rng, roundings), 0.0, 0.0),
+    :convert(:f64),
+    :compute(:multiply, 1e12, 0.0),
+  ]
+  for _ in 0..rng.between(24, 36) {
+    edge = width * (0.95 + 0.05 * rng.float())
+    between: Step = match rng.below(4) {
+      0 => :compute(one_of(edit rng, [Operator.min, :min_ignoring_nan]), edge, 0.0)
+      1 => :compute(one_of(edit rng, [Operator.max, :max_ignoring_nan, :clamp]), -edge, edge)
+      else => :compute(one_of(edit rng, roundings), 0.0, 0.0)
+    }
+
+    steps.extend([:compute(:subtract, width, 0.0), between, :compute(:abs, 0.0, 0.0)])
+    width /= 2.0
+  }
+
+  (start, comparison) = (one_of(edit rng, Precision.all), one_of(edit rng, Comparison.all))
+  program = Program { start, steps, comparison, limit: width }
+  codes = List.filled_by(64, number => raw.code_of(u8(number)))
+  tasks.isolated(limits: little_memory, () => expect_agreement_around(raw, program, codes))
+}
+
 test "every step agrees with every extreme constant and limit" {
   (raw, start) = each((RawType.f64, Precision.f64), (:f32, :f32), (:f16, :f16), (:bf16, :bf16))
   operator = each(Operator.all)
   constants = (extremes.list() + [1.0]).flat_map(size => [start.round(size), start.round(-size)])
-  offsets = if operator is :mul_add { constants[..] } else { constants[..1] }
+  offsets = if operator is :mul_add | :clamp { constants[..] } else { constants[..1] }
   for a in constants {
     for b in offsets {
       for limit in constants {

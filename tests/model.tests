@@ -48,6 +48,11 @@ spec fn modeled(operator: Operator, x: ieee.Value, a: ieee.Value, b: ieee.Value)
     :trunc => ieee.to_whole(:toward_zero, x)
     :round => ieee.to_whole(:half_away, x)
     :round_half_even => ieee.to_whole(:half_even, x)
+    :min => ieee.unchanged(ieee.minimum(x, a))
+    :max => ieee.unchanged(ieee.maximum(x, a))
+    :min_ignoring_nan => ieee.unchanged(ieee.min_ignoring_nan(x, a))
+    :max_ignoring_nan => ieee.unchanged(ieee.max_ignoring_nan(x, a))
+    :clamp => ieee.unchanged(ieee.clamp(x, a, b))
   }
 }
 

@@ -20,8 +20,13 @@ pub type Operator =
   | trunc
   | round
   | round_half_even
+  | min
+  | max
+  | min_ignoring_nan
+  | max_ignoring_nan
+  | clamp
 
-// Values of every precision are carried in F64s. Only mul_add uses the second constant.
+// Values of every precision are carried in F64s. Only mul_add and clamp use the second constant.
 pub type Step = compute(Operator, F64, F64) | convert(Precision)
 
 pub type Comparison = less | at_most | greater | at_least | equal | not_equal | is_nan
@@ -90,6 +95,11 @@ fn Value.computed(self, operator: Operator, a: F64, b: F64) -> F64 {
     :trunc => @number.trunc()
     :round => @number.round()
     :round_half_even => @number.round_half_even()
+    :min => min(@number, a)
+    :max => max(@number, a)
+    :min_ignoring_nan => @number.min_ignoring_nan(a)
+    :max_ignoring_nan => @number.max_ignoring_nan(a)
+    :clamp => @number.clamp(a, b)
   }
 }
 

@@ -162,6 +162,11 @@ pub fn extended<R: Raw, F: IeeeFloat>(
     :trunc => chain.trunc()
     :round => chain.round()
     :round_half_even => chain.round_half_even()
+    :min => chain.min(a)
+    :max => chain.max(a)
+    :min_ignoring_nan => chain.min_ignoring_nan(a)
+    :max_ignoring_nan => chain.max_ignoring_nan(a)
+    :clamp => chain.clamp(a, b)
   }
 }
 

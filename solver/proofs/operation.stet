@@ -20,7 +20,7 @@ pub spec fn Operation.true_slope(self, sign: Sign) -> Slope {
     :divide_into(dividend) => -sign.applied(value_of(dividend).units())
     :sqrt => Int(sign is :positive)
     :abs => 1
-    :to_whole(_) => 0
+    :to_whole(_) | :hold_to(_) => 0
   }
 
   if gradient > 0 { :rising } else if gradient < 0 { :falling } else { :flat }
@@ -39,7 +39,7 @@ pub spec fn Operation.overshoot(self, sign: Sign, target: Int, size: Int) -> Int
       signed_by(target, size * target - sign.applied(value_of(dividend).units()) * weight(0))
     :sqrt => size * weight(0) - if target > 0 { target * target } else { 0 }
     :abs => size - target
-    :to_whole(_) => 0
+    :to_whole(_) | :hold_to(_) => 0
   }
 }
 

@@ -9,10 +9,10 @@ spec fn Readings.run_alike(
   first: Int,
   last: Int,
 ) -> Bool {
-  (not offsets_fit(steps, output) or offsets_fit(others, output))
+  (not formats_fit(steps, output) or formats_fit(others, output))
     and every code: Point, floats: List<Int?> {
       if first <= code <= last
-          and offsets_fit(steps, output)
+          and formats_fit(steps, output)
           and @is_run(steps, output, code, floats) {
         @is_run(others, output, code, floats)
       }
@@ -50,7 +50,7 @@ proof fn unfolds(
 
   prove every code: Point, floats: List<Int?> {
     if first <= code <= last
-        and offsets_fit(before, output)
+        and formats_fit(before, output)
         and readings.is_run(before, output, code, floats) {
       readings.is_run(after, output, code, floats)
     }

@@ -66,7 +66,7 @@ proof fn steps_back(steps: [Step], last: Format, at: Int, inputs: FloatSet, resu
   require 0 <= at < steps.size, results.format == format_after(steps, at + 1, last)
   require if steps[at].can_round_to(results.format) { steps[at].inverts(inputs, results) }
   claim every floats: List<Int?> {
-    if offsets_fit(steps, last) and is_run(steps, last, floats) {
+    if formats_fit(steps, last) and is_run(steps, last, floats) {
       inputs.includes(floats[at]) == results.includes(floats[at + 1])
     }
   } by {
