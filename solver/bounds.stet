@@ -3,6 +3,8 @@
 // A bound leaves one range of floats as they are, and takes the place of all the others. That isn't
 // quite a rising line: a NaN can become a number, and a bound of -0 can replace 1 while +0 stays.
 
+part proofs/bounds
+
 import ./float_set { FloatSet }
 import ./format { Format }
 import ./ieee { Value, highest_rank, value_of }
@@ -41,71 +43,71 @@ pub fn Bounds.preimage(self, format: Format, results: FloatSet) -> FloatSet {
     if results.format == format and @fit(format) and ieee.is_float(format, float) {
       result.includes(float) == results.catches(ieee.unchanged(@applied(ieee.value(format, float))))
     }
+  } by {
+    prove result.includes(float) == results.includes(@held(format, float))
+    ranks_decide(self, format, float)
+    float_set.includes_by_value(results, @held(format, float))
   }
 
   match self {
-    :min(high) => sources(format, results, high, kept: up_to(format, high), keeps_nan: true)
-    :max(low) => sources(format, results, low, kept: down_to(format, low), keeps_nan: true)
+    :min(high) => Bound.min(format, format.rank(high)).sources(results)
+    :max(low) => Bound.max(format, format.rank(low)).sources(results)
     :min_ignoring_nan(high) =>
-      sources(format, results, high, kept: not_above(format, high), keeps_nan: false)
+      Bound.upper(format, format.rank(high), keeps_nan: false).sources(results)
     :max_ignoring_nan(low) =>
-      sources(format, results, low, kept: not_below(format, low), keeps_nan: false)
+      Bound.lower(format, format.rank(low), keeps_nan: false).sources(results)
     :clamp(low, high) => {
-      lowered = sources(format, results, low, kept: not_below(format, low), keeps_nan: true)
-      sources(format, lowered, high, kept: not_above(format, high), keeps_nan: true)
+      lowered = Bound.lower(format, format.rank(low), keeps_nan: true).sources(results)
+      Bound.upper(format, format.rank(high), keeps_nan: true).sources(lowered)
     }
   }
 }
 
-// The floats that end up in the set, if the bound replaces all those that aren't kept.
-fn sources(
-  format: Format,
-  results: FloatSet,
-  bound: F64,
-  kept: Range?,
-  keeps_nan: Bool,
-) -> FloatSet {
-  proved require if kept is some(range) {
-    ieee.is_rank(format, range.first) and ieee.is_rank(format, range.last)
+// It keeps the ranks from `first` to `last`, and replaces the others. A NaN bound has no rank.
+data Bound { format: Format, rank: Int?, first: Int, last: Int, keeps_nan: Bool }
+
+// In these two, -0 is below +0, and a NaN replaces every number.
+fn Bound.min(format: Format, rank: Int?) -> Bound {
+  first = format.lowest_rank()
+  Bound { format, rank, first, last: rank else (first - 1), keeps_nan: true }
+}
+
+fn Bound.max(format: Format, rank: Int?) -> Bound {
+  last = format.infinity()
+  Bound { format, rank, first: rank else (last + 1), last, keeps_nan: true }
+}
+
+// These two go by the ordinary comparisons, so a zero keeps both zeros, and a NaN every number.
+fn Bound.upper(format: Format, rank: Int?, keeps_nan: Bool) -> Bound {
+  last = if rank == -1 { 0 } else { rank else format.infinity() }
+  Bound { format, rank, first: format.lowest_rank(), last, keeps_nan }
+}
+
+fn Bound.lower(format: Format, rank: Int?, keeps_nan: Bool) -> Bound {
+  first = if rank == 0 { -1 } else { rank else format.lowest_rank() }
+  Bound { format, rank, first, last: format.infinity(), keeps_nan }
+}
+
+// The floats that are kept and are in the set, and all the others if the bound is in it.
+fn Bound.sources(self, results: FloatSet) -> FloatSet {
+  proved require @is_valid()
+  claim result.format == @format
+  claim every float: Int? {
+    if ieee.is_float(@format, float) { result.includes(float) == results.includes(@held(float)) }
   }
 
-  claim result.format == format
-
-  bound_passes = results.has(bound)
+  passes = if @rank is some(rank) { ranges.contains(results.ranks, rank) } else { results.has_nan }
   var ranks = List<Range>()
-  if kept is some(range) {
-    ranks = clipped(results.ranks, range)
-    if bound_passes {
-      push_unless_empty(edit ranks, format.lowest_rank(), range.first - 1)
-      push_unless_empty(edit ranks, range.last + 1, format.infinity())
-    }
-  } else if bound_passes {
-    push_unless_empty(edit ranks, format.lowest_rank(), format.infinity())
+  if @first <= @last {
+    ranks = clipped(results.ranks, Range { first: @first, last: @last })
   }
 
-  FloatSet.new(
-    format,
-    merged(ranks),
-    has_nan: if keeps_nan { results.has_nan } else { bound_passes },
-  )
-}
+  if passes {
+    push_unless_empty(edit ranks, @format.lowest_rank(), @first - 1)
+    push_unless_empty(edit ranks, @last + 1, @format.infinity())
+  }
 
-// In these two, -0 is below +0, and nothing is on either side of a NaN.
-fn up_to(format: Format, high: F64) -> Range? {
-  Range { first: format.lowest_rank(), last: try format.rank(high) }
-}
-
-fn down_to(format: Format, low: F64) -> Range? {
-  Range { first: try format.rank(low), last: format.infinity() }
-}
-
-// These two go by the ordinary comparisons, in which the zeros are equal.
-fn not_above(format: Format, high: F64) -> Range {
-  last = if high == 0.0 { 0 } else { format.rank(high) else format.infinity() }
-  Range { first: format.lowest_rank(), last }
-}
-
-fn not_below(format: Format, low: F64) -> Range {
-  first = if low == 0.0 { -1 } else { format.rank(low) else format.lowest_rank() }
-  Range { first, last: format.infinity() }
+  joined = merged(ranks)
+  proof ranges.within_by_points(joined, -1 - highest_rank(@format), highest_rank(@format))
+  FloatSet.new(@format, joined, has_nan: if @keeps_nan { results.has_nan } else { passes })
 }

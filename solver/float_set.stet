@@ -54,6 +54,16 @@ pub proof fn catches_what_it_includes(set: FloatSet, exact: Unrounded, float: In
   }
 }
 
+pub proof fn includes_by_value(set: FloatSet, float: Int?) {
+  require ieee.is_float(set.format, float)
+  claim set.includes(float) == set.catches(ieee.unchanged(ieee.value(set.format, float)))
+
+  if float is some(rank) {
+    ieee.a_float_rounds_to_itself(set.format, rank)
+    catches_what_it_includes(set, ieee.unchanged(ieee.value(set.format, rank)), rank)
+  }
+}
+
 pub inline fn FloatSet.new(format: Format, take ranks: List<Range>, has_nan: Bool) -> FloatSet {
   proved require is_canonical(ranks), are_ranks(format, ranks)
 
@@ -129,8 +139,7 @@ pub fn FloatSet.has(self, value: F64) -> Bool {
   claim if ieee.holds(@format, value) { result == @catches(ieee.unchanged(value_of(value))) }
 
   rank = @format.rank(value) else return @has_nan
-  proof ieee.a_float_rounds_to_itself(@format, rank)
-  proof catches_what_it_includes(self, ieee.unchanged(ieee.value(@format, rank)), rank)
+  proof includes_by_value(self, rank)
   ranges.contains(@ranks, rank)
 }
 

@@ -188,6 +188,7 @@ inline fn Step.line_crossing(self, is_rising: Bool, output: Format, rank: Int) -
 
   boundary = output.boundary_below(rank)
   if @operation is :to_whole(rounding) {
+    proof stairs_reach(self, rounding, output, rank)
     if rank == 0 { return 0 }  // The result has the input's sign.
     return whole.first_rank_past(rounding, @input, boundary.value, boundary.tie_rounds_up)
   }
@@ -211,7 +212,7 @@ inline fn Step.line_crossing(self, is_rising: Bool, output: Format, rank: Int) -
 }
 
 inline fn Step.gives_plus_zero(self, zero: F64) -> Bool {
-  proved require value_of(zero) is :zero(_)
+  proved require @operation.is_arithmetic(), value_of(zero) is :zero(_)
   claim result == (@operation.applied(value_of(zero)) == :zero(false))
 
   @operation.unrounded(zero).bits() == 0

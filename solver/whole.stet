@@ -1,28 +1,49 @@
 // Finds where rounding to a whole number takes a float past a target.
 
+part proofs/whole
+
 import ./dyadic { Dyadic }
 import ./format { Format }
 import ./ieee { Rounding, highest_rank, signed_size, whole_number }
 import ./scale { is_past, weight }
 
-// In every format, the floats from half of 2 to this power up are whole already.
+// A target of 2 to this power, or more, lies among floats that are whole already, in every format.
 const whole_exponent = 53
+
+pub spec fn rounds_past(rounding: Rounding, units: Int, target: Int, or_equal: Bool) -> Bool {
+  is_past(whole_number(rounding, units) * weight(0), target, or_equal)
+}
 
 // The first rank whose whole number is above the target, or with `or_equal`, isn't below it.
 pub fn first_rank_past(rounding: Rounding, format: Format, target: Dyadic, or_equal: Bool) -> Int {
   proved require target.is_short(), target.significand != 0
   claim -highest_rank(format) <= result <= highest_rank(format)
   claim every rank in -highest_rank(format)..highest_rank(format) {
-    (rank >= result) == is_past(
-      whole_number(rounding, signed_size(format, rank)) * weight(0),
-      target.value(),
-      or_equal,
-    )
+    (rank >= result) == rounds_past(rounding, signed_size(format, rank), target.value(), or_equal)
   }
 
-  if target.top_exponent() >= whole_exponent { return format.first_rank_past(target, or_equal) }
+  top = target.top_exponent()
+  if top >= whole_exponent {
+    proof scale.weight_grows(whole_exponent, top)
+    proof large_targets_ignore_rounding(rounding, format, target.value())
+    return format.first_rank_past(target, or_equal)
+  }
 
-  start = start_of(rounding, target.floor(0).first_past(or_equal))
+  proof scale.weight_grows(top + 1, whole_exponent)
+  proof scale.weight_ratio(0, whole_exponent)
+  floor = target.floor(0)
+  whole = floor.first_past(or_equal)
+  start = start_of(rounding, whole)
+  prove every rank in -highest_rank(format)..highest_rank(format) {
+    is_past(signed_size(format, rank), start.halves * weight(-1), start.is_included)
+      == rounds_past(rounding, signed_size(format, rank), target.value(), or_equal)
+  } by {
+    spec units = signed_size(format, rank)
+    start_splits(rounding, whole, units)
+    scale.scaling_keeps_order(whole_number(rounding, units), floor.count, weight(0))
+    scale.scaling_keeps_order(whole_number(rounding, units), floor.count + 1, weight(0))
+  }
+
   format.first_rank_past(Dyadic { significand: start.halves, exponent: -1 }, start.is_included)
 }
 

@@ -148,6 +148,28 @@ pub proof fn ranks_are_in_order(format: Format, a: Int, b: Int) {
   sizes_are_in_order(format, magnitude(a), magnitude(b))
 }
 
+// Rounding moves a number by less than 1, and never past zero.
+pub proof fn whole_number_is_near(rounding: Rounding, units: Int) {
+  spec rounded = whole_number(rounding, units) * weight(0)
+
+  claim units - weight(0) < rounded < units + weight(0)
+  claim units < 0 or rounded >= 0, units > 0 or rounded <= 0
+
+  unfold whole_number(rounding, units)
+  spec below = units.floor_div(weight(0))
+  prove below * weight(0) <= units < (below + 1) * weight(0)
+  scaling_keeps_order(below, 0, weight(0))
+  scaling_keeps_order(below + 1, 0, weight(0))
+}
+
+pub proof fn whole_numbers_stay(rounding: Rounding, whole: Int) {
+  claim whole_number(rounding, whole * weight(0)) == whole
+
+  whole_number_is_near(rounding, whole * weight(0))
+  scaling_keeps_order(whole_number(rounding, whole * weight(0)), whole + 1, weight(0))
+  scaling_keeps_order(whole_number(rounding, whole * weight(0)), whole - 1, weight(0))
+}
+
 // The model and the language agree about what kind of number an F64 is.
 pub proof fn kind_of(float: F64) {
   spec meant = value_of(float)

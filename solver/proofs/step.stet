@@ -177,6 +177,30 @@ proof fn root_splits_line(step: Step, is_rising: Bool, output: Format, rank: Int
   }
 }
 
+proof fn stairs_reach(step: Step, rounding: ieee.Rounding, output: Format, rank: Int) {
+  require step.operation is :to_whole(its) and its == rounding
+  require -highest_rank(output) <= rank <= highest_rank(output)
+  claim every input: Int {
+    if is_rank(step.input, input) {
+      reaches(output, step.applied(input), rank)
+        == if rank == 0 or ieee.magnitude(input) == highest_rank(step.input) {
+          input >= 0
+        } else {
+          is_past(
+            ieee.whole_number(rounding, ieee.signed_size(step.input, input)) * scale.weight(0),
+            ieee.midpoint_below(output, rank),
+            tie_crosses(rank, true),
+          )
+        }
+    }
+  } by {
+    unfold step.applied(input)
+    ieee.midpoint_splits(output, rank, 0)
+    ieee.sizes_are_in_order(step.input, 0, ieee.magnitude(input))
+    ieee.whole_number_is_near(rounding, ieee.signed_size(step.input, input))
+  }
+}
+
 // A line through the origin sends the zeros to zeros, and doesn't go the wrong way between them.
 proof fn zeros_give_zeros(step: Step, is_rising: Bool, output: Format) {
   require step.is_sloping_line(is_rising),
