@@ -200,6 +200,19 @@ pub fn Chain.passing(self, test: Test<F>) -> Passing<R> {
     }
   }
 
+  // Two readings that have the same float after some step pass or fail together.
+  claim every code: Point, floats: List<Int?>, other: Point, others: List<Int?>, at: Size {
+    if @is_widened_exactly(test)
+        and @is_run(code, floats)
+        and @is_run(other, others)
+        and at <= @steps.size
+        and floats[at] == others[at] {
+      ranges.covers(result.ranges, code) == ranges.covers(result.ranges, other)
+    }
+  } by {
+    step.runs_stay_together(@steps, F.format, floats, others, at)
+  }
+
   all = Readings { codes: R.Code.values, are_floats: R.float_format is not none }
   found = all.at_once(@steps, test.accepted(), usual_max_ranges)
     else all.by_stretches(@steps, test.accepted(), usual_max_ranges)

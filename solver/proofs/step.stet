@@ -75,6 +75,35 @@ proof fn steps_back(steps: [Step], last: Format, at: Int, inputs: FloatSet, resu
   }
 }
 
+// A step has only one result for each input, so runs that meet never part again.
+pub proof fn runs_stay_together(
+  steps: [Step],
+  last: Format,
+  floats: [Int?],
+  others: [Int?],
+  at: Int,
+) {
+  require is_run(steps, last, floats), is_run(steps, last, others)
+  require 0 <= at <= steps.size, floats[at] == others[at]
+  decreases steps.size - at
+  claim floats[steps.size] == others[steps.size]
+
+  if at < steps.size {
+    spec (output, exact) = (format_after(steps, at + 1, last), steps[at].applied(floats[at]))
+    prove at == 0
+      or ieee.rounds_to(steps[at].input, steps[at - 1].applied(floats[at - 1]), floats[at])
+    gives_a_valid_result(steps[at], floats[at])
+    prove ieee.rounds_to(output, exact, floats[at + 1])
+      and ieee.rounds_to(output, exact, others[at + 1])
+    if floats[at + 1] is some(rank) and others[at + 1] is some(other) {
+      ieee.reaches_up_to(output, exact, rank, other)
+      ieee.reaches_up_to(output, exact, other, rank)
+    }
+
+    runs_stay_together(steps, last, floats, others, at + 1)
+  }
+}
+
 // The last input so far lands in an earlier target, and so hasn't got as far as this one.
 proof fn source_comes_next(
   step: Step,
