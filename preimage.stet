@@ -221,7 +221,7 @@ pub fn Chain.passing(self, test: Test<F>) -> Passing<R> {
 
 // Adds a step whose result is rounded to Next.
 fn Chain.then<R, F, Next: IeeeFloat>(take self, operation: Operation) -> Chain<R, Next> {
-  proved require operation is not :hold_to(_) or Next.format == F.format
+  require operation is not :hold_to(_) or Next.format == F.format
   claim never panics
 
   var steps = take @steps
