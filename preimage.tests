@@ -204,3 +204,10 @@ test "only min and max replace one zero with the other" {
   expect minus_zeros(chain.negate().max(0.0)) == "[]"
   expect minus_zeros(chain.negate().max_ignoring_nan(0.0)) == "[0..=0]"
 }
+
+test "README's example that rounds and clamps" {
+  humidity = Chain<u16, F32>.new().multiply(125.0).divide(65536.0).subtract(6.0)
+  shown = humidity.round().clamp(0.0, 100.0)
+  expect "{shown.passing(:equal(100.0)).ranges}" == "[55313..=65535]"
+  expect "{shown.passing(:equal(50.0)).ranges}" == "[29098..=29622]"
+}

@@ -111,7 +111,7 @@ fn expect_agreement_around(raw: RawType, program: Program, codes: [i128]) {
 
 test "generated chains agree at the ends of their ranges, and elsewhere" (seed: u64) {
   var rng = random.new(seed)
-  for round in 0..240 {
+  for round in 0..480 {
     raw = RawType.all[round % RawType.all.size]
     codes = List.filled_by(9, _ => raw.any_code(edit rng))
     expect_agreement_around(raw, raw.any_program(edit rng, witness: codes[0]), codes)

@@ -45,4 +45,15 @@ fn main() {
     bits => F32.from_bits(bits),
     raw => 1e-30 / (raw * -3e20 - 3.0) / 7.0 != 0.0,
   )
+
+  // This one replaces NaNs, rounds to a tenth and clamps.
+  displayed = Chain<F32, F32>.new().sqrt().max_ignoring_nan(0.5).multiply(10.0).round().divide(10.0)
+  check_all(
+    displayed.clamp(1.0, 100.0).subtract(50.5).abs().passing(:greater(49.3)),
+    bits => F32.from_bits(bits),
+    raw => {
+      tenths = (raw.sqrt().max_ignoring_nan(0.5) * 10.0).round()
+      ((tenths / 10.0).clamp(1.0, 100.0) - 50.5).abs() > 49.3
+    },
+  )
 }

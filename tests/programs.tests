@@ -8,9 +8,10 @@ import ./plain { Comparison, Operator, Precision, Program, Step, Value }
 // Constants that are drawn blindly send nearly every reading to zero or infinity. So this follows
 // one reading through the chain, and draws many of them, and the limit, from near its value.
 pub fn any_program(edit rng: Rng, witness: Value) -> Program {
+  operators = any_operators(edit rng)
   var steps = List<Step>(), value = witness
   for _ in 0..rng.below(6) {
-    step = any_step(edit rng, value)
+    step = any_step(edit rng, operators, value)
     steps.push(step)
     value = value.after(step)
   }
@@ -24,9 +25,10 @@ pub fn any_program(edit rng: Rng, witness: Value) -> Program {
 pub fn any_long_program(edit rng: Rng, size: Size, witnesses: (Value, Value)) -> Program {
   require are_apart(witnesses.0, witnesses.1)
 
+  operators = any_operators(edit rng)
   var steps = List<Step>(), a = witnesses.0, b = witnesses.1
   while steps.size < size {
-    step = any_step(edit rng, a)
+    step = any_step(edit rng, operators, a)
     if are_apart(a.after(step), b.after(step)) {
       steps.push(step)
       (a, b) = (a.after(step), b.after(step))
@@ -41,11 +43,18 @@ pub fn are_apart(a: Value, b: Value) -> Bool {
   a.number.is_finite() and b.number.is_finite() and a.number != b.number
 }
 
-fn any_step(edit rng: Rng, value: Value) -> Step {
+// Whole numbers and bounds hide the last bits of the steps before them, so half of the programs
+// have neither.
+fn any_operators(edit rng: Rng) -> List<Operator> {
+  takes_all = rng.chance(0.5)
+  Operator.all.filter(operator => takes_all or Int(operator) <= Int(Operator.abs))
+}
+
+fn any_step(edit rng: Rng, operators: [Operator], value: Value) -> Step {
   if rng.chance(0.25) { return :convert(one_of(edit rng, Precision.all)) }
   first = any_constant(edit rng, value)
   second = any_constant(edit rng, Value { ..value, number: value.number * first })
-  :compute(one_of(edit rng, Operator.all), first, second)
+  :compute(one_of(edit rng, operators), first, second)
 }
 
 pub fn one_of<T: Copy>(edit rng: Rng, choices: [T]) -> T { choices[rng.below(choices.size)] }
