@@ -44,7 +44,6 @@ pub fn Bounds.preimage(self, format: Format, results: FloatSet) -> FloatSet {
       result.includes(float) == results.catches(ieee.unchanged(@applied(ieee.value(format, float))))
     }
   } by {
-    prove result.includes(float) == results.includes(@held(format, float))
     ranks_decide(self, format, float)
     float_set.includes_by_value(results, @held(format, float))
   }

@@ -217,18 +217,13 @@ pub fn Dyadic.floor(self, unit: Int) -> Floor {
   count = @significand >> shift
   proof {
     spec step = 1 << (unit - @exponent)
-    prove count * (1 << shift) <= @significand < (count + 1) * (1 << shift)
     prove 0 < 1 << shift <= 1 << 127 by { cases shift }
     shifts_back(@significand, count, 1 << shift)
     prove step >= 1 << shift
     prove count * step <= @significand < (count + 1) * step
-    prove (count * step == @significand) == (count * (1 << shift) == @significand) by {
-      cases shift == 127
-    }
+    prove (count * step == @significand) == (count * (1 << shift) == @significand)
 
     weight_ratio(@exponent, unit)
-    scaling_keeps_order(count * step, @significand, weight(@exponent))
-    scaling_keeps_order((count + 1) * step, @significand, weight(@exponent))
   }
 
   Floor { count, is_exact: count << shift == @significand }

@@ -41,7 +41,6 @@ pub fn first_rank_past(rounding: Rounding, format: Format, target: Dyadic, or_eq
     spec units = signed_size(format, rank)
     start_splits(rounding, whole, units)
     scale.scaling_keeps_order(whole_number(rounding, units), floor.count, weight(0))
-    scale.scaling_keeps_order(whole_number(rounding, units), floor.count + 1, weight(0))
   }
 
   format.first_rank_past(Dyadic { significand: start.halves, exponent: -1 }, start.is_included)

@@ -58,5 +58,4 @@ proof fn floats_are_in_order(format: Format, a: Int?, b: Int?) {
     }
 
   ieee.ranks_are_in_order(format, a else 0, b else 0)
-  ieee.sizes_are_in_order(format, 0, ieee.magnitude(a else 0))
 }

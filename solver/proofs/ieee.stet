@@ -74,11 +74,6 @@ pub proof fn sizes_at_the_ends(format: Format) {
   claim size(format, 0) == 0 and size(format, 1) > 0
   claim size(format, highest - 1) < size(format, highest)
   claim size(format, highest) == weight(1 << (format.exponent_bits - 1))
-
-  weight_ratio(
-    (1 << (format.exponent_bits - 1)) - format.fraction_bits,
-    1 << (format.exponent_bits - 1),
-  )
 }
 
 // A midpoint is between its two floats, and so on the same side of every other. Only the one
@@ -154,20 +149,10 @@ pub proof fn whole_number_is_near(rounding: Rounding, units: Int) {
 
   claim units - weight(0) < rounded < units + weight(0)
   claim units < 0 or rounded >= 0, units > 0 or rounded <= 0
-
-  unfold whole_number(rounding, units)
-  spec below = units.floor_div(weight(0))
-  prove below * weight(0) <= units < (below + 1) * weight(0)
-  scaling_keeps_order(below, 0, weight(0))
-  scaling_keeps_order(below + 1, 0, weight(0))
 }
 
 pub proof fn whole_numbers_stay(rounding: Rounding, whole: Int) {
   claim whole_number(rounding, whole * weight(0)) == whole
-
-  whole_number_is_near(rounding, whole * weight(0))
-  scaling_keeps_order(whole_number(rounding, whole * weight(0)), whole + 1, weight(0))
-  scaling_keeps_order(whole_number(rounding, whole * weight(0)), whole - 1, weight(0))
 }
 
 // The model and the language agree about what kind of number an F64 is.
@@ -189,12 +174,7 @@ pub proof fn kind_of(float: F64) {
 
 // The main claim supposes that formats hold their constants. These two show that for F64, and for
 // the -0 that a product or a conversion adds.
-pub proof fn f64_holds_them_all(float: F64) {
-  claim holds(:f64, float)
-
-  kind_of(float)
-  unfold value_of(float)
-}
+pub proof fn f64_holds_them_all(float: F64) { claim holds(:f64, float) }
 
 pub proof fn holds_special_values(format: Format, float: F64) {
   claim value_of(float) is :number(_) or holds(format, float)

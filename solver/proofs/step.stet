@@ -90,14 +90,9 @@ pub proof fn runs_stay_together(
 
   if at < steps.size {
     spec (output, exact) = (format_after(steps, at + 1, last), steps[at].applied(floats[at]))
-    prove at == 0
-      or ieee.rounds_to(steps[at].input, steps[at - 1].applied(floats[at - 1]), floats[at])
     gives_a_valid_result(steps[at], floats[at])
-    prove ieee.rounds_to(output, exact, floats[at + 1])
-      and ieee.rounds_to(output, exact, others[at + 1])
     if floats[at + 1] is some(rank) and others[at + 1] is some(other) {
       ieee.reaches_up_to(output, exact, rank, other)
-      ieee.reaches_up_to(output, exact, other, rank)
     }
 
     runs_stay_together(steps, last, floats, others, at + 1)
@@ -223,10 +218,7 @@ proof fn stairs_reach(step: Step, rounding: ieee.Rounding, output: Format, rank:
         }
     }
   } by {
-    unfold step.applied(input)
     ieee.midpoint_splits(output, rank, 0)
-    ieee.sizes_are_in_order(step.input, 0, ieee.magnitude(input))
-    ieee.whole_number_is_near(rounding, ieee.signed_size(step.input, input))
   }
 }
 
@@ -239,7 +231,6 @@ proof fn zeros_give_zeros(step: Step, is_rising: Bool, output: Format) {
   claim step.applied(-1) is :zero(_), step.applied(0) is :zero(_)
   claim step.applied(-1) == :zero(is_rising) or step.applied(0) == :zero(not is_rising)
 
-  ieee.kind_of(0.0)
   ieee.sizes_at_the_ends(step.input)
   compares_with_root(step, :positive, 0, 0, 0)
 }

@@ -10,7 +10,6 @@ proof fn large_targets_ignore_rounding(rounding: Rounding, format: Format, targe
     )
   } by {
     spec magnitude = ieee.magnitude(rank)
-    ieee.size_in_parts(format, magnitude)
     stays_on_its_side(
       rounding,
       scale.signed_by(rank, ieee.significand_of(format, magnitude)),
@@ -30,12 +29,15 @@ proof fn stays_on_its_side(rounding: Rounding, significand: Int, exponent: Int, 
 
   if exponent >= 0 {
     scale.weight_ratio(0, exponent)
+
+    // Such a float has no fraction.
     ieee.whole_numbers_stay(rounding, significand * (1 << exponent))
   } else {
     scale.weight_grows(exponent, -1)
     scale.weight_ratio(-1, 0)
     scale.weight_ratio(0, whole_exponent)
-    prove -(1 << 53) * weight(exponent) < units < (1 << 53) * weight(exponent)
+
+    // Such a float is less than half the target's size, and moves by less than 1.
     ieee.whole_number_is_near(rounding, units)
   }
 }
@@ -49,10 +51,4 @@ proof fn start_splits(rounding: Rounding, whole: i128, units: Int) {
     == is_past(units, start.halves * weight(-1), start.is_included)
 
   scale.weight_ratio(-1, 0)
-  unfold whole_number(rounding, units)
-  spec below = units.floor_div(weight(0))
-  prove below * weight(0) <= units < (below + 1) * weight(0)
-  scale.scaling_keeps_order(below, whole, weight(0))
-  scale.scaling_keeps_order(below + 1, whole, weight(0))
-  scale.scaling_keeps_order(below + 2, whole, weight(0))
 }
