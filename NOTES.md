@@ -13,10 +13,6 @@ None.
 7. Readings that are rounded or clamped to the same float pass or fail together, including those whose NaN was replaced by a bound.
 
 ## Other rules
-- Arithmetic keeps subnormals, and never flushes them to zero.
-- Rounding to a whole number keeps the sign, so -0.3 gives -0 or -1.
-- `min` and `max` put -0 below +0. `clamp`, `min_ignoring_nan` and `max_ignoring_nan` leave a zero as it is when the bound is the other zero.
-- For every raw type, counting is about as fast as screening.
 - A raw integer 0 converts to +0. The sign of a zero only shows after `divide_into`, where it picks the infinity.
 - All the NaN patterns of a raw float pass or fail together, whatever their sign or payload.
 - Converting a reading to F16 or BF16 rounds once. Code that goes by way of F32 rounds twice, and its chain has to start in F32.

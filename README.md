@@ -35,11 +35,26 @@ demo/main.stet is another program to start from. Build it with `stet build demo/
 | `add(c)`, `subtract(c)`, `subtract_from(c)` | `x + c`, `x - c`, `c - x` |
 | `mul_add(a, b)` | `x * a + b`, fused, so that it rounds once |
 | `negate()`, `abs()`, `sqrt()` | `-x`, `x.abs()`, `x.sqrt()` |
+| `floor()`, `ceil()`, `trunc()` | x rounded to a whole number: down, up, or toward zero |
+| `round()`, `round_half_even()` | The nearest whole number, with halves going away from zero, or to the even one |
+| `min(c)`, `max(c)` | The lesser or greater of x and c, where -0 is less than +0. If either is a NaN, so is the result |
+| `min_ignoring_nan(c)`, `max_ignoring_nan(c)` | The lesser or greater, and x if they compare equal, as the two zeros do. If one is a NaN, the other |
+| `clamp(low, high)` | First an x greater than high becomes high. Then a value less than low becomes low |
 | `to_f64()`, `to_f32()`, `to_f16()`, `to_bf16()` | x in another float type |
 
-Each step rounds to the nearest float, with ties to even. Constants and limits have the chain's type at that point, and may be negative, zero, infinite or NaN.
+Arithmetic and conversions round to the nearest float, with ties to even and subnormals kept. Constants, bounds and limits have the chain's type at that point, and may be negative, zero, infinite or NaN.
 
-The chain has to match what the original code really does. In C, comparing a `float` with `25.3` widens it first, so add `to_f64()`. If your compiler fuses a multiply and an add, use `mul_add`.
+Rounding to a whole number keeps x's sign, even if the result is zero, and leaves infinities and NaNs as they are. `clamp` uses the ordinary comparisons. So a NaN stays a NaN, a NaN bound is ignored, neither zero is less than the other, and if low is above high every number gives low.
+
+```stet
+// A display shows `(F32(raw) * 125.0 / 65536.0 - 6.0).round().clamp(0.0, 100.0)`.
+humidity = Chain<u16, F32>.new().multiply(125.0).divide(65536.0).subtract(6.0)
+shown = humidity.round().clamp(0.0, 100.0)
+Console.print("{shown.passing(:equal(50.0)).ranges}")  // [29098..=29622]
+Console.print("{shown.passing(:equal(100.0)).ranges}")  // [55313..=65535]
+```
+
+The chain has to match what the original code really does. In C, comparing a `float` with `25.3` widens it first, so add `to_f64()`. If your compiler fuses a multiply and an add, use `mul_add`. C's `fmin` and Rust's `min` ignore a NaN, and Python's `round` sends halves to the even number.
 
 ### Answers
 `chain.passing(test)` takes `:less(limit)`, `:at_most(limit)`, `:greater(limit)`, `:at_least(limit)`, `:equal(limit)`, `:not_equal(limit)` or `:is_nan`. A NaN passes only the last two. The answer is a `Passing<R>`:
@@ -56,14 +71,14 @@ The chain has to match what the original code really does. In C, comparing a `fl
 If R is a float, the ranges are of its bit patterns, as `bits()` gives them. The F32s below 1.0 are then two ranges: `0..=0x3f7f_ffff`, and the negative ones, `0x8000_0000..=0xff80_0000`.
 
 ## Speed
-Solving a chain like the one above takes about 0.4 microseconds. These are nanoseconds for each reading, on a shared machine with four cores and AVX-512, from bench/main.stet. The times in brackets are for running that chain's float code on vectors, on one core.
+Solving a chain like the first one above takes about 0.2 microseconds. These are nanoseconds for each reading, on a shared machine with four cores and AVX-512, from bench/main.stet. Each pair is for `screen` and `count`, which take about the same time for every raw type. The times in brackets are for running that chain's float code on vectors, on one core.
 
 | Raw type | 65,536 readings | 67 million readings |
 |-|-|-|
-| u16 | 0.04 (0.26) | 0.04 (0.53) |
-| i32 | 0.06 (0.23) | 0.08 (0.41) |
-| F32 | 0.08 (0.25) | 0.09 (0.43) |
-| F64 | 0.17 (0.20) | 0.16 (0.82) |
+| u16 | 0.02, 0.02 (0.20) | 0.04, 0.02 (0.38) |
+| i32 | 0.04, 0.04 (0.18) | 0.08, 0.07 (0.44) |
+| F32 | 0.07, 0.06 (0.18) | 0.09, 0.08 (0.54) |
+| F64 | 0.10, 0.09 (0.16) | 0.18, 0.17 (1.0) |
 
 A large array goes as fast as memory can supply it. A longer chain costs no more to screen, but more ranges do. Most answers have a few, though each `abs` can double them. `screen` and `count` each read the whole array, so if you need both of a large one, count the `BitSet` that `screen` returns.
 
@@ -71,31 +86,33 @@ Each `abs` folds the chain's value, which can also double the time and memory fo
 
 An array of 128 KB or more is shared among the cores, and `STET_CORES=1` keeps it on one. A call that has to wake the other cores pays about 5 microseconds for it. Any program that screens or counts also gets Stet's runtime for threads, which adds about 1 MB to its file and 0.6 MB to its memory.
 
-bench/rig/main.stet times a whole rig of 2,000 channels and five long recordings, whose 2 GB of readings are screened and counted in about 0.14 seconds. bench/shapes/main.stet times tiny arrays, and answers with many ranges.
+bench/rig/main.stet times a whole rig of 2,000 channels and five long recordings, whose 2 GB of readings are screened and counted in about 0.13 seconds. bench/shapes/main.stet times tiny arrays, and answers with many ranges.
 
 ## What's proved, and what's tested
 These are proved, for all twelve raw types:
-- **The ranges hold exactly the readings that the chain passes,** and so are empty if it passes none. That's for chains of any length in all four float types, with any constants and limit, and covers ties, subnormals, overflow, both zeros, infinities and NaNs. It's the claim on `Chain.passing`, and where it stops is listed below.
+- **The ranges hold exactly the readings that the chain passes,** and so are empty if it passes none. That's for chains of any length in all four float types, with any constants, bounds and limit. It covers every step, including those that round to a whole number or clamp, as well as ties, subnormals, overflow, both zeros, infinities and NaNs. It's the claim on `Chain.passing`, and where it stops is listed below.
+- Two readings that have the same float after some step pass or fail together, as when they're rounded or clamped to it, or a bound replaces a NaN.
 - An answer's ranges ascend, never overlap or touch, and hold only values of the raw type. Each set of floats on the way there is in order too, and within its format.
 - `has` is true exactly for the readings whose value, or a float's `bits()`, is in the ranges, and `is_empty` exactly when there are no ranges.
 - `screen` gives exactly the positions of the readings that `has` accepts, and `count` gives how many there are, for any array and any number of ranges, on one core or several.
 - `union`, `intersection` and `complement` have exactly the readings that are in either answer, in both, and not in the answer. That goes for their ranges too, down to each NaN's bit pattern.
 - `passing`, and each method in the table of answers, always ends and never panics. That doesn't cover running out of memory (see Speed).
 
-The first of those proofs takes three things as given, which are only tested (tests/model.tests):
-- **Real floats behave as solver/ieee.stet says.** That's a model of IEEE 754 in exact arithmetic, which shares only the widths of each format's fields with the solver. It's compared with real floats on zeros, infinities and NaN, at each format's extremes, and along generated chains.
+The first two of those proofs take three things as given, which are only tested (tests/model.tests):
+- **Real floats behave as solver/ieee.stet says.** That's a model of IEEE 754 in exact arithmetic, which shares only the widths of each format's fields with the solver. It's compared with real floats on zeros, infinities and NaN, at each format's extremes, around halves and whole numbers, and along generated chains.
 - **A chain records the steps that you asked for,** as when `subtract(c)` becomes `x * 1 + -c`. The proof starts from the recorded steps.
-- **An F32, F16 or BF16 constant or limit keeps its value** when the chain stores it as an F64. Every F16 and BF16 is tried.
+- **An F32, F16 or BF16 constant, bound or limit keeps its value** when the chain stores it as an F64. Every F16 and BF16 is tried.
 
 The whole package is also tested without the model:
 - Generated chains are run forward on real floats. Those of up to five steps are tried on every reading of 8 or 16 bits. Those of up to 100 steps, and some that make dozens of ranges, are tried for every raw type around the ends of each range and at random. Each step is also tried with zeros, infinities, NaN, and the largest and smallest floats as its constants and limit.
-- Chains of 24 to 48 folds with few stretches are solved within 32 MB, for every raw type. No limit on time or memory is proved.
-- The proofs are about the source, so the scripts in test/ try built programs, with real vectors and several cores. They check three chains on all 2^32 readings, screen every raw type around the ends of up to 1,000 ranges, screen arrays of up to 50 million readings, and solve chains with tens of thousands of stretches.
+- Chains of 24 to 48 folds with few stretches are solved within 32 MB, for every raw type, and so are those of up to 36 with rounding and bounds among the folds. No limit on time or memory is proved.
+- The proofs are about the source, so the scripts in test/ try built programs, with real vectors and several cores. They check four chains on all 2^32 readings, screen every raw type around the ends of up to 1,000 ranges, screen arrays of up to 50 million readings, and solve chains with tens of thousands of stretches.
+- slow/cold_pages.sh checks that counting keeps up with screening, for every raw type. It compares times, so run it by hand on a quiet Linux machine.
 
 Proving it all from nothing takes about four minutes on four cores. A release of a program that uses the package proves a part again, which adds about 15 seconds the first time.
 
 ## How it works
-The comparison becomes a set of floats (solver/float_set.stet). For each step, from the last to the first, solver/format.stet finds the real numbers at which rounding enters and leaves each range of the set, solver/operation.stet solves for the inputs that reach them, and solver/step.stet makes those the next set. solver/dyadic.stet does that arithmetic in 128-bit integers. solver/readings.stet turns the last set into readings, and solves a stretch at a time if the sets grow too large.
+The comparison becomes a set of floats (solver/float_set.stet). For each step, from the last to the first, solver/format.stet finds the real numbers at which rounding enters and leaves each range of the set, solver/operation.stet solves for the inputs that reach them, and solver/step.stet makes those the next set. solver/dyadic.stet does that arithmetic in 128-bit integers. solver/whole.stet solves the steps that round to a whole number, and solver/bounds.stet those that clamp. solver/readings.stet turns the last set into readings, and solves a stretch at a time if the sets grow too large.
 
 screening.stet compares 64 readings at a time with the ranges, or with the gaps between them if there are fewer of those.
 

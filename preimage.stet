@@ -39,7 +39,7 @@ pub type Test<F: IeeeFloat> =
   | not_equal(F)
   | is_nan
 
-// The steps that turn a raw reading of type R into a float of type F. Each rounds its result to the
+// The steps that turn a raw reading of type R into a float of type F. Arithmetic rounds to the
 // nearest float, with ties to even. In the comments below, x is the chain's value so far.
 pub type Chain<R: Raw, F: IeeeFloat> { steps: List<Step> }
   claim if R.float_format is some(format) { format_after(@steps, 0, F.format) == format }
