@@ -1,7 +1,7 @@
 # Notes
 
 ## Open questions
-None.
+- **Can your own filters check two more things?** `low <= reading and reading <= high` is false for every NaN, and can't tell -0 from +0. So whatever the ends are, it breaks rules 1 and 2 if NaNs pass (as after `not_equal`, or in most complements), or if just one zero does (as in `1 / x > 0`). For now the ranges of values come with `has_nan` and `failing_zero`, which say so and are printed with them. A filter that leaves those out drops the NaNs that pass, and lets in the zero that fails.
 
 ## What must always hold
 1. A reading is inside my ranges exactly when my original chain would pass it, even if it falls on a tie, underflows or overflows. That goes for every step, including those that round to a whole number or hold a value to bounds.
@@ -11,8 +11,11 @@ None.
 5. Screening an array picks out every reading that's inside the ranges, and no other.
 6. Whatever constants and limit I give, I get an answer and not a crash, and no chain is refused. The one limit is that folding a reading of 32 or 64 bits with `abs` more than about 25 times may run out of memory.
 7. Readings that are rounded or clamped to the same float pass or fail together, including those whose NaN was replaced by a bound.
+8. Each end of a range of values is exactly a value of my raw type that passes, and not a rounded one.
 
 ## Other rules
 - A raw integer 0 converts to +0. The sign of a zero only shows after `divide_into`, where it picks the infinity.
 - All the NaN patterns of a raw float pass or fail together, whatever their sign or payload.
 - Converting a reading to F16 or BF16 rounds once. Code that goes by way of F32 rounds twice, and its chain has to start in F32.
+- Ranges of values go from the lowest value to the highest, with -0 just below +0. So they join across zero only if both zeros pass, and an end that's a zero has its sign, which is printed.
+- A NaN is never an end. If only NaNs pass, there are no ranges of values, though the answer isn't empty.
