@@ -32,7 +32,7 @@ BF16 is IeeeFloat {
 
 // A type of raw reading. Its *code* is the integer that screening compares: an integer's own value,
 // or a float's bits.
-pub trait Raw: Plain {
+pub trait Raw: Plain + Shown {
   type Code: Integer
   const float_format: Format? = none
 
@@ -42,60 +42,74 @@ pub trait Raw: Plain {
 
   code(self) -> Self.Code uses nothing
     claim result.as_point() <= Self.highest_code
+
+  from_code(code: Self.Code) -> Self uses nothing
 }
 
 u8 is Raw {
   fn code(self) -> u8 { self }
+  fn from_code(code: u8) -> u8 { code }
 }
 
 i8 is Raw {
   fn code(self) -> i8 { self }
+  fn from_code(code: i8) -> i8 { code }
 }
 
 u16 is Raw {
   fn code(self) -> u16 { self }
+  fn from_code(code: u16) -> u16 { code }
 }
 
 i16 is Raw {
   fn code(self) -> i16 { self }
+  fn from_code(code: i16) -> i16 { code }
 }
 
 u32 is Raw {
   fn code(self) -> u32 { self }
+  fn from_code(code: u32) -> u32 { code }
 }
 
 i32 is Raw {
   fn code(self) -> i32 { self }
+  fn from_code(code: i32) -> i32 { code }
 }
 
 u64 is Raw {
   fn code(self) -> u64 { self }
+  fn from_code(code: u64) -> u64 { code }
 }
 
 Int is Raw {
   fn code(self) -> Int { self }
+  fn from_code(code: Int) -> Int { code }
 }
 
 F64 is Raw {
   float_format = :f64
   highest_code = 0xfff0_0000_0000_0000
   fn code(self) -> u64 { @bits() }
+  fn from_code(code: u64) -> F64 { F64.from_bits(code) }
 }
 
 F32 is Raw {
   float_format = :f32
   highest_code = 0xff80_0000
   fn code(self) -> u32 { @bits() }
+  fn from_code(code: u32) -> F32 { F32.from_bits(code) }
 }
 
 F16 is Raw {
   float_format = :f16
   fn code(self) -> u16 { @bits() }
+  fn from_code(code: u16) -> F16 { F16.from_bits(code) }
 }
 
 BF16 is Raw {
   float_format = :bf16
   fn code(self) -> u16 { @bits() }
+  fn from_code(code: u16) -> BF16 { BF16.from_bits(code) }
 }
 
 // Lets a bound be narrowed to the codes' own width, so that a vector holds as many as it can.

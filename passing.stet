@@ -4,6 +4,7 @@ import bitset { BitSet }
 import ./numbers { Integer, Raw }
 import ./screening
 import ./solver/ranges as sets { Point, Range, covers, is_canonical, is_within }
+import ./values { Values }
 
 // A set of raw values of type R. If R is a float, the ranges are of its bit patterns.
 pub type Passing<R: Raw> { pub readonly ranges: List<Range> }
@@ -27,6 +28,9 @@ internal fn Passing.within(ranges: [Range]) -> Passing<R> {
 
   Passing { ranges: sets.merged(sets.clipped(ranges, R.Code.values)) }
 }
+
+// The ranges with ends of type R, from the lowest value to the highest.
+pub fn Passing.as_values(self) -> Values<R> { Values<R>.of_codes(@ranges) }
 
 // Whether this reading passes.
 pub fn Passing.has(self, raw: R) -> Bool {

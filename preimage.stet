@@ -17,6 +17,7 @@ import ./solver/operation { Operation, conversion }
 import ./solver/ranges
 import ./solver/readings { Readings, usual_max_ranges }
 import ./solver/step { Step, format_after }
+import ./values
 
 // The types of raw reading: u8, i8, u16, i16, u32, i32, u64, Int, F64, F32, F16 and BF16.
 pub trait Raw = numbers.Raw
@@ -27,6 +28,8 @@ pub trait IeeeFloat = numbers.IeeeFloat
 pub type Passing<R: Raw> = answers.Passing<R>
 pub type Range = ranges.Range
 pub type Point = ranges.Point
+pub type Values<R: Raw> = values.Values<R>
+pub type ValueRange<R: Raw> = values.ValueRange<R>
 
 // The comparison at the end of a chain. As with the operators, a NaN on either side fails every
 // comparison but not_equal.

@@ -176,6 +176,25 @@ pub fn FloatSet.bit_patterns(self) -> List<Range> {
   patterns
 }
 
+// The floats that have one of these bit patterns.
+pub fn FloatSet.of_bit_patterns(format: Format, patterns: [Range]) -> FloatSet {
+  (sign, infinity): (i128, i128) = (format.sign_bit(), format.infinity())
+  var ranks = List<Range>(), has_nan = false
+  for range in patterns {
+    push_unless_empty(edit ranks, max(range.first, 0), min(range.last, infinity))
+    push_unless_empty(
+      edit ranks,
+      max(sign - 1 - range.last, -1 - infinity),
+      min(sign - 1 - range.first, -1),
+    )
+    if range.last > sign + infinity or (range.first < sign and range.last > infinity) {
+      has_nan = true
+    }
+  }
+
+  FloatSet { format, ranks: merged(ranks), has_nan }
+}
+
 // The integers that round to the set's floats.
 pub fn FloatSet.integers(self) -> List<Range> {
   claim every point: Point { covers(result, point) == @catches(ieee.integer(point)) }

@@ -1,0 +1,91 @@
+// Reads answers as ranges of values, as a user of the package would.
+
+import half { BF16, F16 }
+import preimage { Chain, Passing, Raw }
+
+const infinity = F32.infinity()
+
+fn ends<R: Raw>(answer: Passing<R>) -> List<(R, R)> {
+  answer.as_values().ranges.map(range => (range.low, range.high))
+}
+
+test "negative values come first, and a range runs through zero" {
+  far = Chain<F32, F32>.new().add(20.0).abs().passing(:greater(5.0))
+  expect ends(far) == [(-infinity, -25.000002), (-14.999999, infinity)]
+  expect "{far.as_values()}" == "[-Infinity..=-25.000002, -14.999999..=Infinity]"
+  expect "{far}" == "[0..=2139095040, 2147483648..=3245342719, 3251109889..=4286578688]"
+}
+
+test "combined answers have ranges of values" {
+  chain = Chain<F32, F32>.new()
+  below_one = chain.passing(:less(1.0))
+  expect ends(below_one) == [(-infinity, 0.99999994)]
+  expect ends(below_one.intersection(chain.passing(:greater(-1.0)))) == [(-0.99999994, 0.99999994)]
+  expect ends(below_one.union(chain.passing(:equal(1.0)))) == [(-infinity, 1.0)]
+  expect ends(below_one.complement()) == [(1.0, infinity)]
+}
+
+test "an end is the reading that passes, and not the one on paper" {
+  fever = Chain<F32, F32>.new().multiply(1.8).add(32.0).passing(:greater(100.4))
+  expect ends(fever) == [(38.000008, infinity)]
+  near = Chain<F64, F64>.new().multiply(0.1).abs().passing(:at_most(0.3))
+  expect ends(near) == [(-2.9999999999999996, 2.9999999999999996)]
+}
+
+test "the ends have the raw type, and not the chain's" {
+  tenths = Chain<F16, F32>.new().multiply(10.0).round().passing(:equal(-25.0))
+  expect ends(tenths) == [(F16.from_f64(-2.548828125), F16.from_f64(-2.451171875))]
+  quarters = Chain<i8, F32>.new().divide(4.0).floor().abs().passing(:equal(2.0))
+  expect ends(quarters) == [(-8, -5), (8, 11)]
+  expect "{quarters.as_values()}" == "[-8..=-5, 8..=11]"
+}
+
+test "a reading that passes alone is both ends" {
+  doubled = Chain<BF16, F32>.new().multiply(2.0).passing(:equal(5.0))
+  expect ends(doubled) == [(BF16.from_f32(2.5), BF16.from_f32(2.5))]
+  expect ends(Chain<F32, F32>.new().abs().passing(:equal(infinity)))
+    == [(-infinity, -infinity), (infinity, infinity)]
+}
+
+test "if nothing passes, there are no ranges of values" {
+  nothing = Chain<F32, F32>.new().abs().passing(:less(0.0))
+  expect ends(nothing) == []
+  expect "{nothing.as_values()}" == "[]"
+}
+
+test "the widest integers keep their ends" {
+  expect ends(Chain<u64, F32>.new().passing(:at_least(0.0))) == [(0, u64.max_value())]
+  expect ends(Chain<Int, F32>.new().passing(:not_equal(0.0)))
+    == [(Int.min_value(), -1), (1, Int.max_value())]
+}
+
+test "NaNs that pass are named, and are never an end" {
+  chain = Chain<F32, F32>.new()
+  expect not chain.passing(:at_least(1.0)).as_values().has_nan
+  expect chain.passing(:less(1.0)).complement().as_values().has_nan
+  expect "{chain.passing(:less(1.0)).complement().as_values()}" == "[1..=Infinity] and NaN"
+  expect "{chain.passing(:is_nan).as_values()}" == "[] and NaN"
+  expect "{chain.passing(:not_equal(F32.nan())).as_values()}" == "[-Infinity..=Infinity] and NaN"
+
+  // These results are NaNs, but the readings aren't.
+  expect "{Chain<i8, F32>.new().sqrt().passing(:is_nan).as_values()}" == "[-128..=-1]"
+}
+
+test "a zero that fails is named if the other passes, and isn't joined over" {
+  inverse = Chain<F32, F64>.new().divide_into(1.0)
+  positive = inverse.passing(:greater(0.0)).as_values()
+  expect positive.ranges[0].low.bits() == 0
+  expect positive.failing_zero?.bits() == 0x8000_0000
+  expect "{positive}" == "[0..=3.4028235e+38], but not -0"
+
+  minus_zero = inverse.passing(:equal(-F64.infinity()))
+  expect "{minus_zero.as_values()}" == "[-0..=-0], but not 0"
+  expect "{minus_zero.complement().as_values()}"
+    == "[-Infinity..=-1e-45, 0..=Infinity] and NaN, but not -0"
+}
+
+test "zeros that pass or fail together need no mention" {
+  zeros = Chain<F64, F64>.new().passing(:equal(0.0))
+  expect "{zeros.as_values()}" == "[-0..=0]"
+  expect "{zeros.complement().as_values()}" == "[-Infinity..=-5e-324, 5e-324..=Infinity] and NaN"
+}
