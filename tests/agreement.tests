@@ -1,7 +1,7 @@
 // Compares the package's ranges with running generated chains forward.
 
 import half { BF16, F16 }
-import preimage { Range }
+import preimage { Passing, Range, Raw }
 import random { Rng }
 import tasks
 import ./folds { little_memory }
@@ -262,4 +262,110 @@ test "generated chains agree on every reading of 8 or 16 bits" (seed: u64) {
   program = raw.any_program(edit rng, witness)
   ranges = raw.solve(program)
   for code in raw.lowest()..=raw.highest() { expect_agreement(raw, program, ranges, code) }
+}
+
+// An answer's values, with each reading given by its code.
+data CodedValues { ends: List<(i128, i128)>, has_nan: Bool, failing_zero: i128? }
+
+fn coded<R: Raw>(answer: Passing<R>, encode: fn(R) -> i128) -> CodedValues {
+  values = answer.as_values()
+  CodedValues {
+    ends: values.ranges.map(range => (encode(range.low), encode(range.high))),
+    has_nan: values.has_nan,
+    failing_zero: values.failing_zero.map(zero => encode(zero)),
+  }
+}
+
+fn RawType.is_float(self) -> Bool { Precision.from_name(@name) is not none }
+
+// Compares two readings with the real `<=`.
+fn RawType.is_at_most(self, a: i128, b: i128) -> Bool {
+  if @is_float() { @reading(a, :f64) <= @reading(b, :f64) } else { a <= b }
+}
+
+// The code of the next higher or lower reading, if there is one.
+fn RawType.neighbor(self, code: i128, direction: Int) -> i128? {
+  if not @is_float() {
+    return if @lowest() <= code + direction <= @highest() { some(code + direction) } else { none }
+  }
+
+  sign = i128(1) << (@bits - 1)
+  outward = if code < sign { 1 } else { -1 }
+  if code % sign == 0 and direction != outward { return sign - code }
+  next = code + direction * outward
+  if @reading(next, :f64).is_nan() { none } else { some(next) }
+}
+
+// A user's own filter, with the two checks that comparisons can't make.
+fn RawType.filter_passes(self, values: CodedValues, code: i128) -> Bool {
+  if @reading(code, :f64).is_nan() { return values.has_nan }
+  values.failing_zero != code
+    and values.ends.any(((low, high)) => @is_at_most(low, code) and @is_at_most(code, high))
+}
+
+// The ranges ascend, every end passes, the next reading outward fails, and the filter is right
+// around the ends and the given codes.
+fn expect_values(raw: RawType, values: CodedValues, codes: [i128], passes: fn(i128) -> Bool) {
+  var probes = raw.landmarks() + codes
+  for at, (low, high) in values.ends {
+    expect raw.is_at_most(low, high)
+    expect at == 0 or not raw.is_at_most(low, values.ends[at - 1].1)
+    for (end, direction) in [(low, -1), (high, 1)] {
+      expect passes(end)
+      if raw.neighbor(end, direction) is some(outside) { expect not passes(outside) }
+      probes.push(end)
+    }
+  }
+
+  for probe in probes {
+    for code in max(probe - 1, raw.lowest())..=min(probe + 1, raw.highest()) {
+      if raw.filter_passes(values, code) != passes(code) {
+        panic("{values} is wrong about the {raw} with code {code}")
+      }
+    }
+  }
+}
+
+fn RawType.passes(self, program: Program, code: i128) -> Bool {
+  program.passes(@reading(code, program.start))
+}
+
+// Tries one program, its complement, and its union and intersection with another.
+fn expect_combined_values<R: Raw>(edit rng: Rng, raw: RawType, encode: fn(R) -> i128) {
+  var codes = List.filled_by(9, _ => raw.any_code(edit rng))
+  var first = raw.any_program(edit rng, witness: codes[0])
+  second = raw.any_program(edit rng, witness: codes[1])
+
+  // Only a division can tell the zeros apart.
+  if rng.chance(0.3) { first.steps.insert(0, :compute(:divide_into, 1.0, 0.0)) }
+
+  (a, b) = (solved<R>(first), solved<R>(second))
+  for range in a.ranges + b.ranges { codes.extend([range.first, range.last]) }
+  expect_values(raw, coded(a, encode), codes, code => raw.passes(first, code))
+  expect_values(raw, coded(a.complement(), encode), codes, code => not raw.passes(first, code))
+  expect_values(raw, coded(a.union(b), encode), codes, code => {
+    raw.passes(first, code) or raw.passes(second, code)
+  })
+
+  expect_values(raw, coded(a.intersection(b), encode), codes, code => {
+    raw.passes(first, code) and raw.passes(second, code)
+  })
+}
+
+test "ranges of values agree with generated chains, alone and combined" (seed: u64) {
+  var rng = random.new(seed)
+  for _ in 0..4 {
+    expect_combined_values<u8>(edit rng, :uint8, raw => raw)
+    expect_combined_values<i8>(edit rng, :int8, raw => raw)
+    expect_combined_values<u16>(edit rng, :uint16, raw => raw)
+    expect_combined_values<i16>(edit rng, :int16, raw => raw)
+    expect_combined_values<u32>(edit rng, :uint32, raw => raw)
+    expect_combined_values<i32>(edit rng, :int32, raw => raw)
+    expect_combined_values<u64>(edit rng, :uint64, raw => raw)
+    expect_combined_values<Int>(edit rng, :int64, raw => raw)
+    expect_combined_values<F64>(edit rng, :f64, raw => raw.bits())
+    expect_combined_values<F32>(edit rng, :f32, raw => raw.bits())
+    expect_combined_values<F16>(edit rng, :f16, raw => raw.bits())
+    expect_combined_values<BF16>(edit rng, :bf16, raw => raw.bits())
+  }
 }
