@@ -12,10 +12,16 @@ fn check<R: Raw + Number>(folds: Size, scale: F64, raws: [R]) {
 
   limits = tasks.Limits { memory: 400 << 20 }
   passing = tasks.isolated(limits: limits, () => chain.passing(:less(limit)))
-  for raw in raws {
+  values = tasks.isolated(limits: limits, () => passing.as_values()).ranges
+  for raw in raws + values.flat_map(range => [range.low, range.high]) {
     var value = F64(raw) * scale
     for width in widths { value = (value - width).abs() }
     if passing.has(raw) != (value < limit) { panic("{folds} folds are wrong at {F64(raw)}") }
+
+    nearest = values.get(values.partition_point(range => range.high < raw))
+    if (nearest is some(range) and range.low <= raw) != (value < limit) {
+      panic("the values of {folds} folds are wrong at {F64(raw)}")
+    }
   }
 
   Console.print("{folds} folds give {passing.ranges.size} ranges")
