@@ -3,8 +3,9 @@
 import bitset { BitSet }
 import ./numbers { Integer, Raw }
 import ./screening
+import ./solver/ieee
 import ./solver/ranges as sets { Point, Range, covers, is_canonical, is_within }
-import ./values { Values }
+import ./values { Values, rank_of }
 
 // A set of raw values of type R. If R is a float, the ranges are of its bit patterns.
 pub type Passing<R: Raw> { pub readonly ranges: List<Range> }
@@ -30,7 +31,30 @@ internal fn Passing.within(ranges: [Range]) -> Passing<R> {
 }
 
 // The ranges with ends of type R, from the lowest value to the highest.
-pub fn Passing.as_values(self) -> Values<R> { Values<R>.of_codes(@ranges) }
+pub fn Passing.as_values(self) -> Values<R> {
+  claim never panics
+  claim terminates
+  claim result.is_in_order()
+  claim every range in result.ranges { @has(range.low) and @has(range.high) }
+  claim every raw: R {
+    if rank_of(raw) is not none { result.spans(raw) == @has(raw) }
+  }
+
+  claim result.has_nan
+    == (R.float_format is some(format) and any bits: Point {
+      covers(@ranges, bits) and ieee.from_bits(format, bits) is none
+    })
+
+  claim if R.float_format is some(format)
+      and covers(@ranges, 0) != covers(@ranges, format.sign_bit()) {
+    result.failing_zero is some(zero)
+      and zero.code().as_point() == if covers(@ranges, 0) { format.sign_bit() } else { 0 }
+  } else {
+    result.failing_zero is none
+  }
+
+  Values<R>.of_codes(@ranges)
+}
 
 // Whether this reading passes.
 pub fn Passing.has(self, raw: R) -> Bool {

@@ -44,6 +44,7 @@ fn solve_each_conversion<R: Raw, F: IeeeFloat>() -> List<Passing<R>> {
 }
 
 fn solve_in_each_format<R: Raw>() {
+  _ = Passing<R>.within([]).as_values()
   _ = solve_each_conversion<R, F64>()
   _ = solve_each_conversion<R, F32>()
   _ = solve_each_conversion<R, F16>()

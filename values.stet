@@ -2,8 +2,8 @@
 
 import ./numbers { Integer, Raw }
 import ./solver/float_set { FloatSet }
-import ./solver/format { Format, mirrored }
-import ./solver/ranges as sets { Point, Range }
+import ./solver/ieee
+import ./solver/ranges as sets { Point, Range, covers, is_canonical, is_within }
 
 // The readings from low to high, including both. Here -0 is just below +0, and no end is a NaN.
 pub data ValueRange<R: Raw> { low: R, high: R }
@@ -32,7 +32,50 @@ Values<R: Raw> is Shown {
   }
 }
 
+// A reading's place in the order of its type's values, or none for a NaN. An integer is its own
+// rank, and solver/format.stet explains a float's.
+pub spec fn rank_of<R: Raw>(raw: R) -> Int? {
+  code = raw.code().as_point()
+  if R.float_format is some(format) { ieee.from_bits(format, code) } else { some(code) }
+}
+
+// Neither is a NaN, and the second is at least this many places above the first.
+pub spec fn is_above_by<R: Raw>(lower: R, higher: R, places: Int) -> Bool {
+  rank_of(lower) is some(a) and rank_of(higher) is some(b) and a + places <= b
+}
+
+internal spec fn Values.spans(self, raw: R) -> Bool {
+  any range in @ranges {
+    is_above_by(range.low, raw, 0) and is_above_by(raw, range.high, 0)
+  }
+}
+
+// No range is empty or ends at a NaN, they ascend, and no two overlap or touch.
+internal spec fn Values.is_in_order(self) -> Bool {
+  every j, range in @ranges {
+    is_above_by(range.low, range.high, 0)
+      and every i in 0..j { is_above_by(@ranges[i].high, range.low, 2) }
+  }
+}
+
 internal fn Values.of_codes(codes: [Range]) -> Values<R> {
+  proved require is_canonical(codes), is_within(codes, R.Code.values.first, R.Code.values.last)
+  claim result.is_in_order()
+  claim every raw: R {
+    if rank_of(raw) is not none { result.spans(raw) == covers(codes, raw.code().as_point()) }
+  }
+
+  claim result.has_nan
+    == (R.float_format is some(format)
+      and any bits: Point { covers(codes, bits) and ieee.from_bits(format, bits) is none })
+
+  claim if R.float_format is some(format) and covers(codes, 0) != covers(codes, format.sign_bit()) {
+    result.failing_zero is some(zero)
+      and zero.code().as_point() == if covers(codes, 0) { format.sign_bit() } else { 0 }
+  } else {
+    result.failing_zero is none
+  }
+
   format = R.float_format else return Values {
     ranges: codes.map(range => decoded<R>(range)),
     has_nan: false,
@@ -53,12 +96,25 @@ internal fn Values.of_codes(codes: [Range]) -> Values<R> {
   }
 }
 
+spec fn has_rank<R: Raw>(rank: Int) -> Bool {
+  if R.float_format is some(format) {
+    ieee.is_rank(format, rank)
+  } else {
+    R.Code.values.first <= rank <= R.Code.values.last
+  }
+}
+
 fn decoded<R: Raw>(ranks: Range) -> ValueRange<R> {
+  proved require has_rank<R>(ranks.first), has_rank<R>(ranks.last)
+  claim rank_of(result.low) == ranks.first, rank_of(result.high) == ranks.last
+
   ValueRange { low: at_rank<R>(ranks.first), high: at_rank<R>(ranks.last) }
 }
 
-// A float's rank is its place in order (see solver/format.stet), and an integer is its own.
 fn at_rank<R: Raw>(rank: Point) -> R {
+  proved require has_rank<R>(rank)
+  claim rank_of(result) == rank
+
   code = if R.float_format is some(format) and rank < 0 {
     format.sign_bit() - 1 - rank
   } else {

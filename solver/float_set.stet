@@ -178,21 +178,50 @@ pub fn FloatSet.bit_patterns(self) -> List<Range> {
 
 // The floats that have one of these bit patterns.
 pub fn FloatSet.of_bit_patterns(format: Format, patterns: [Range]) -> FloatSet {
+  spec end = 2 << (format.exponent_bits + format.fraction_bits)
+
+  proved require is_within(patterns, 0, end - 1)
+  claim result.format == format
+  claim every bits: Point {
+    if 0 <= bits < end and ieee.from_bits(format, bits) is some(rank) {
+      covers(result.ranks, rank) == covers(patterns, bits)
+    }
+  }
+
+  claim result.has_nan == any bits: Point {
+    covers(patterns, bits) and ieee.from_bits(format, bits) is none
+  }
+
   (sign, infinity): (i128, i128) = (format.sign_bit(), format.infinity())
-  var ranks = List<Range>(), has_nan = false
-  for range in patterns {
+  var ranks = List<Range>()
+  prove highest_rank(format) + 1 < sign
+  for at, range in patterns {
+    invariant every rank: Point {
+      covers(ranks, rank)
+        == (-1 - infinity <= rank <= infinity
+          and covers(patterns[..at], if rank < 0 { sign - 1 - rank } else { rank }))
+    }
+
     push_unless_empty(edit ranks, max(range.first, 0), min(range.last, infinity))
     push_unless_empty(
       edit ranks,
       max(sign - 1 - range.last, -1 - infinity),
       min(sign - 1 - range.first, -1),
     )
-    if range.last > sign + infinity or (range.first < sign and range.last > infinity) {
-      has_nan = true
-    }
   }
 
-  FloatSet { format, ranks: merged(ranks), has_nan }
+  // The NaNs of each sign come after its infinity.
+  has_nan = patterns.any(
+    range => range.last > sign + infinity or (range.first < sign and range.last > infinity)
+  )
+  prove every range in patterns {
+    covers(patterns, range.last)
+      and (range.first >= sign or covers(patterns, min(range.last, sign - 1)))
+  }
+
+  joined = merged(ranks)
+  proof ranges.within_by_points(joined, -1 - infinity, infinity)
+  FloatSet { format, ranks: joined, has_nan }
 }
 
 // The integers that round to the set's floats.
