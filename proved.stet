@@ -6,6 +6,7 @@ import ./numbers { Integer, Raw }
 import ./passing { Passing }
 import ./preimage { Chain, IeeeFloat }
 import ./solver/ranges { Range }
+import ./values { Values }
 
 // No reading both passes and fails a test, and none does neither.
 fn is_split<R: Raw>(ranges: [Range], raw: R) -> Bool {
@@ -33,6 +34,43 @@ pub fn splits_f32(ranges: [Range], raw: F32) -> Bool { is_split(ranges, raw) }
 pub fn splits_f16(ranges: [Range], raw: F16) -> Bool { is_split(ranges, raw) }
 pub fn splits_bf16(ranges: [Range], raw: BF16) -> Bool { is_split(ranges, raw) }
 
+// A user's own filter, with real comparisons, accepts every number that passes, and no other but
+// the failing zero. No NaN passes without a mention.
+fn filter_agrees<R: Raw>(passes: Passing<R>, raw: R, at_most: fn(R, R) -> Bool) -> Bool {
+  claim result
+
+  found = passes.as_values()
+  is_accepted = found.ranges.any(range => at_most(range.low, raw) and at_most(raw, range.high))
+  if not at_most(raw, raw) {
+    return not is_accepted and (found.has_nan or not passes.has(raw))
+  }
+
+  if found.failing_zero is some(zero) and zero.code() == raw.code() { return not passes.has(raw) }
+  is_accepted == passes.has(raw)
+}
+
+fn filters<R: Raw + Number>(passes: Passing<R>, raw: R) -> Bool {
+  filter_agrees(passes, raw, (a, b) => a <= b)
+}
+
+pub fn filters_u8(passes: Passing<u8>, raw: u8) -> Bool { filters(passes, raw) }
+pub fn filters_i8(passes: Passing<i8>, raw: i8) -> Bool { filters(passes, raw) }
+pub fn filters_u16(passes: Passing<u16>, raw: u16) -> Bool { filters(passes, raw) }
+pub fn filters_i16(passes: Passing<i16>, raw: i16) -> Bool { filters(passes, raw) }
+pub fn filters_u32(passes: Passing<u32>, raw: u32) -> Bool { filters(passes, raw) }
+pub fn filters_i32(passes: Passing<i32>, raw: i32) -> Bool { filters(passes, raw) }
+pub fn filters_u64(passes: Passing<u64>, raw: u64) -> Bool { filters(passes, raw) }
+pub fn filters_int(passes: Passing<Int>, raw: Int) -> Bool { filters(passes, raw) }
+pub fn filters_f64(passes: Passing<F64>, raw: F64) -> Bool { filters(passes, raw) }
+pub fn filters_f32(passes: Passing<F32>, raw: F32) -> Bool { filters(passes, raw) }
+
+pub fn filters_bf16(passes: Passing<BF16>, raw: BF16) -> Bool {
+  filter_agrees(passes, raw, (a, b) => a.to_f32() <= b.to_f32())
+}
+
+// The prover can't follow an F16's widening, so this has just the claims on `as_values` proved.
+pub fn values_of_f16(passes: Passing<F16>) -> Values<F16> { passes.as_values() }
+
 fn solve_each_conversion<R: Raw, F: IeeeFloat>() -> List<Passing<R>> {
   chain = Chain<R, F>.new()
   [
@@ -44,7 +82,6 @@ fn solve_each_conversion<R: Raw, F: IeeeFloat>() -> List<Passing<R>> {
 }
 
 fn solve_in_each_format<R: Raw>() {
-  _ = Passing<R>.within([]).as_values()
   _ = solve_each_conversion<R, F64>()
   _ = solve_each_conversion<R, F32>()
   _ = solve_each_conversion<R, F16>()

@@ -60,21 +60,6 @@ internal spec fn Values.is_in_order(self) -> Bool {
 
 internal fn Values.of_codes(codes: [Range]) -> Values<R> {
   proved require is_canonical(codes), is_within(codes, R.Code.values.first, R.Code.values.last)
-  claim result.is_in_order()
-  claim every raw: R {
-    if rank_of(raw) is not none { result.spans(raw) == covers(codes, raw.code().as_point()) }
-  }
-
-  claim result.has_nan
-    == (R.float_format is some(format)
-      and any bits: Point { covers(codes, bits) and ieee.from_bits(format, bits) is none })
-
-  claim if R.float_format is some(format) and covers(codes, 0) != covers(codes, format.sign_bit()) {
-    result.failing_zero is some(zero)
-      and zero.code().as_point() == if covers(codes, 0) { format.sign_bit() } else { 0 }
-  } else {
-    result.failing_zero is none
-  }
 
   format = R.float_format else return Values {
     ranges: codes.map(range => decoded<R>(range)),

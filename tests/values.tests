@@ -89,3 +89,22 @@ test "zeros that pass or fail together need no mention" {
   expect "{zeros.as_values()}" == "[-0..=0]"
   expect "{zeros.complement().as_values()}" == "[-Infinity..=-5e-324, 5e-324..=Infinity] and NaN"
 }
+
+// For the other types, it's proved that real comparisons go by the order of the ranges.
+test "each F16 is between the ends that its neighbors give" {
+  chain = Chain<F16, F16>.new()
+  for bits in 0..=0xffff {
+    limit = F16.from_bits(u16(bits))
+    if not limit.to_f32().is_finite() { continue }
+    [(_, below), (above, _)] = ends(chain.passing(:not_equal(limit))) else panic("{limit}")
+    expect below.to_f32() < limit.to_f32() < above.to_f32()
+  }
+}
+
+test "README's example of values" {
+  fahrenheit = Chain<F32, F32>.new().multiply(1.8).add(32.0)
+  fever = fahrenheit.passing(:greater(100.4))
+  expect "{fever.as_values()}" == "[38.000008..=Infinity]"
+  expect "{fever.as_values().ranges[0].low}" == "38.000008"
+  expect "{fever.complement().as_values()}" == "[-Infinity..=38.000004] and NaN"
+}
