@@ -62,13 +62,47 @@ The chain has to match what the original code really does. In C, comparing a `fl
 | Member | Gives |
 |-|-|
 | `ranges` | The ranges that pass, each from `first` to `last` inclusive. The ends are i128s, which compare with any integer |
+| `as_values()` | The ranges with ends of type R, as a `Values<R>` (see below) |
 | `is_empty()` | Whether nothing can pass, in which case there are no ranges |
 | `has(raw)` | Whether one reading passes |
 | `screen(raws)` | The positions of the readings that pass, as a `bitset.BitSet` |
 | `count(raws)` | How many of the readings pass |
 | `intersection(other)`, `union(other)`, `complement()` | The answer for tests that are combined by `and`, `or` and `not` |
 
-If R is a float, the ranges are of its bit patterns, as `bits()` gives them. The F32s below 1.0 are then two ranges: `0..=0x3f7f_ffff`, and the negative ones, `0x8000_0000..=0xff80_0000`.
+If R is a float, `ranges` are of its bit patterns, as `bits()` gives them. The F32s below 1.0 are then two ranges: `0..=0x3f7f_ffff`, and the negative ones, `0x8000_0000..=0xff80_0000`.
+
+### Ranges as values
+`as_values()` gives the ranges from the lowest value to the highest. Each has a `low` and a `high`, which are both included, and are readings of type R that pass.
+
+```stet
+fever = Chain<F32, F32>.new().multiply(1.8).add(32.0).passing(:greater(100.4))
+Console.print("{fever.as_values()}")  // [38.000008..=Infinity]
+Console.print("{fever.as_values().ranges[0].low}")  // 38.000008
+Console.print("{fever.complement().as_values()}")  // [-Infinity..=38.000004] and NaN
+
+inverse = Chain<F32, F32>.new().divide_into(1.0)
+Console.print("{inverse.passing(:at_least(2.0)).as_values()}")  // [0..=0.5], but not -0
+```
+
+`low <= reading and reading <= high` is false for every NaN, and can't tell -0 from +0. So a `Values<R>` has two fields besides its ranges:
+
+| Field | Gives |
+|-|-|
+| `ranges` | A list of `ValueRange<R>`, each with its `low` and `high` |
+| `has_nan` | Whether NaN readings pass, as they do in most complements. No range has them |
+| `failing_zero` | If just one of the two zeros passes, the other one, and otherwise none. It takes a `divide_into` to part them |
+
+For an integer those two are always false and none. A filter of your own for floats needs all three:
+
+```stet
+fn passes(values: Values<F32>, reading: F32) -> Bool {
+  if reading.is_nan() { return values.has_nan }
+  if values.failing_zero is some(zero) and zero.bits() == reading.bits() { return false }
+  values.ranges.any(range => range.low <= reading and reading <= range.high)
+}
+```
+
+An F16 or a BF16 is compared by its `to_f32()`. A printed end has enough digits to be read back as the same R, so read it as an R and not as a wider float. A range prints -0 with its sign, though Stet prints that number by itself as 0.
 
 ## Speed
 Solving a chain like the first one above takes about 0.2 microseconds. These are nanoseconds for each reading, on a shared machine with four cores and AVX-512, from bench/main.stet. Each pair is for `screen` and `count`, which take about the same time for every raw type. The times in brackets are for running that chain's float code on vectors, on one core.
@@ -84,6 +118,8 @@ A large array goes as fast as memory can supply it. A longer chain costs no more
 
 Each `abs` folds the chain's value, which can also double the time and memory for solving. Past about 16 such folds, the cost goes instead by the number of *stretches*, which are runs of readings that have the same sign at every fold. Each takes up to about 5 KB, and a time that grows with the folds times the steps. With 40 folds, a u8 takes 0.1 seconds and 20 MB, and a u16 up to 7 seconds and 230 MB. A wider type can have far more stretches: 22 folds of an F64 give two million ranges in 4 seconds and 260 MB, and 30 would need about 60 GB.
 
+`as_values` works its ranges out on each call, and takes about 0.35 seconds for four million of them.
+
 An array of 128 KB or more is shared among the cores, and `STET_CORES=1` keeps it on one. A call that has to wake the other cores pays about 5 microseconds for it. Any program that screens or counts also gets Stet's runtime for threads, which adds about 1 MB to its file and 0.6 MB to its memory.
 
 bench/rig/main.stet times a whole rig of 2,000 channels and five long recordings, whose 2 GB of readings are screened and counted in about 0.13 seconds. bench/shapes/main.stet times tiny arrays, and answers with many ranges.
@@ -96,6 +132,8 @@ These are proved, for all twelve raw types:
 - `has` is true exactly for the readings whose value, or a float's `bits()`, is in the ranges, and `is_empty` exactly when there are no ranges.
 - `screen` gives exactly the positions of the readings that `has` accepts, and `count` gives how many there are, for any array and any number of ranges, on one core or several.
 - `union`, `intersection` and `complement` have exactly the readings that are in either answer, in both, and not in the answer. That goes for their ranges too, down to each NaN's bit pattern.
+- `as_values` gives ranges that ascend and never overlap or touch, with -0 just below +0. Every end passes and isn't a NaN, and any other number is in a range exactly when `has` accepts it. `has_nan` is true exactly when the answer has some NaN's bits, and `failing_zero` is as its table says. Printing is only tested.
+- Comparing a reading with those ends by the real `<=` accepts every number that passes, and no other but the failing zero. For F16 alone that's only tested, by checking that all of them compare in the order that the ranges go by.
 - `passing`, and each method in the table of answers, always ends and never panics. That doesn't cover running out of memory (see Speed).
 
 The first two of those proofs take three things as given, which are only tested (tests/model.tests):
@@ -105,6 +143,7 @@ The first two of those proofs take three things as given, which are only tested 
 
 The whole package is also tested without the model:
 - Generated chains are run forward on real floats. Those of up to five steps are tried on every reading of 8 or 16 bits. Those of up to 100 steps, and some that make dozens of ranges, are tried for every raw type around the ends of each range and at random. Each step is also tried with zeros, infinities, NaN, and the largest and smallest floats as its constants and limit.
+- For every raw type, the ranges of values of generated chains, and of their unions, intersections and complements, are tried at each end, next to it and at random.
 - Chains of 24 to 48 folds with few stretches are solved within 32 MB, for every raw type, and so are those of up to 36 with rounding and bounds among the folds. No limit on time or memory is proved.
 - The proofs are about the source, so the scripts in test/ try built programs, with real vectors and several cores. They check four chains on all 2^32 readings, screen every raw type around the ends of up to 1,000 ranges, screen arrays of up to 50 million readings, and solve chains with tens of thousands of stretches.
 - slow/cold_pages.sh checks that counting keeps up with screening, for every raw type. It compares times, so run it by hand on a quiet Linux machine.
@@ -114,6 +153,6 @@ Proving it all from nothing takes about three minutes on four cores. A release o
 ## How it works
 The comparison becomes a set of floats (solver/float_set.stet). For each step, from the last to the first, solver/format.stet finds the real numbers at which rounding enters and leaves each range of the set, solver/operation.stet solves for the inputs that reach them, and solver/step.stet makes those the next set. solver/dyadic.stet does that arithmetic in 128-bit integers. solver/whole.stet solves the steps that round to a whole number, and solver/bounds.stet those that clamp. solver/readings.stet turns the last set into readings, and solves a stretch at a time if the sets grow too large.
 
-screening.stet compares 64 readings at a time with the ranges, or with the gaps between them if there are fewer of those.
+values.stet puts an answer's bit patterns in order of value, and decodes the ends. screening.stet compares 64 readings at a time with the ranges, or with the gaps between them if there are fewer of those.
 
 The lemmas are in proofs/ and solver/proofs/. To read a file without its proofs, use `stet doc FILE --code`.

@@ -1,7 +1,7 @@
 // Reads answers as ranges of values, as a user of the package would.
 
 import half { BF16, F16 }
-import preimage { Chain, Passing, Raw }
+import preimage { Chain, Passing, Raw, ValueRange, Values }
 
 const infinity = F32.infinity()
 
@@ -107,4 +107,33 @@ test "README's example of values" {
   expect "{fever.as_values()}" == "[38.000008..=Infinity]"
   expect "{fever.as_values().ranges[0].low}" == "38.000008"
   expect "{fever.complement().as_values()}" == "[-Infinity..=38.000004] and NaN"
+
+  inverse = Chain<F32, F32>.new().divide_into(1.0)
+  expect "{inverse.passing(:at_least(2.0)).as_values()}" == "[0..=0.5], but not -0"
+}
+
+fn passes(values: Values<F32>, reading: F32) -> Bool {
+  if reading.is_nan() { return values.has_nan }
+  if values.failing_zero is some(zero) and zero.bits() == reading.bits() { return false }
+  values.ranges.any(range => range.low <= reading and reading <= range.high)
+}
+
+test "README's filter is right about NaN and both zeros" {
+  large = Chain<F32, F32>.new().divide_into(1.0).passing(:at_least(2.0))
+  reading = each(F32.nan(), -0.0, 0.0, -1e-45, 1e-45, 0.5, 0.50000006, infinity, -infinity)
+  expect passes(large.as_values(), reading) == (1.0 / reading >= 2.0)
+  expect passes(large.complement().as_values(), reading) != (1.0 / reading >= 2.0)
+}
+
+fn printed_end<R: Raw>(end: R) -> F64 {
+  text = "{ValueRange { low: end, high: end }}"
+  text.cut_text("..=").0.to_float() else panic("{text} doesn't start with a number")
+}
+
+test "a printed F16 or BF16 is read back as the same one" {
+  for bits in 0..=0xffff {
+    (f16, bf16) = (F16.from_bits(u16(bits)), BF16.from_bits(u16(bits)))
+    if f16.to_f32().is_finite() { expect F16.from_f64(printed_end(f16)) == f16 }
+    if bf16.to_f32().is_finite() { expect BF16.from_f64(printed_end(bf16)) == bf16 }
+  }
 }
