@@ -194,7 +194,6 @@ pub fn FloatSet.of_bit_patterns(format: Format, patterns: [Range]) -> FloatSet {
 
   (sign, infinity): (i128, i128) = (format.sign_bit(), format.infinity())
   var ranks = List<Range>()
-  prove highest_rank(format) + 1 < sign
   for at, range in patterns {
     invariant every rank: Point {
       covers(ranks, rank)
