@@ -148,7 +148,7 @@ The whole package is also tested without the model:
 - The proofs are about the source, so the scripts in test/ try built programs, with real vectors and several cores. They check four chains on all 2^32 readings, screen every raw type around the ends of up to 1,000 ranges, screen arrays of up to 50 million readings, and solve chains with tens of thousands of stretches.
 - slow/cold_pages.sh checks that counting keeps up with screening, for every raw type. It compares times, so run it by hand on a quiet Linux machine.
 
-Proving it all from nothing takes about three minutes on four cores. A release of a program that uses the package proves a part again, which adds about 15 seconds the first time.
+Proving it all from nothing takes about four minutes on four cores. A release of a program that uses the package proves a part again, which adds about 15 seconds the first time.
 
 ## How it works
 The comparison becomes a set of floats (solver/float_set.stet). For each step, from the last to the first, solver/format.stet finds the real numbers at which rounding enters and leaves each range of the set, solver/operation.stet solves for the inputs that reach them, and solver/step.stet makes those the next set. solver/dyadic.stet does that arithmetic in 128-bit integers. solver/whole.stet solves the steps that round to a whole number, and solver/bounds.stet those that clamp. solver/readings.stet turns the last set into readings, and solves a stretch at a time if the sets grow too large.
