@@ -126,18 +126,21 @@ bench/rig/main.stet times a whole rig of 2,000 channels and five long recordings
 
 ## What's proved, and what's tested
 These are proved, for all twelve raw types:
-- **The ranges hold exactly the readings that the chain passes,** and so are empty if it passes none. That's for chains of any length in all four float types, with any constants, bounds and limit. It covers every step, including those that round to a whole number or clamp, as well as ties, subnormals, overflow, both zeros, infinities and NaNs. It's the claim on `Chain.passing`, and where it stops is listed below.
+- **The ranges hold exactly the readings that the chain passes,** and so are empty if it passes none. That's for chains of any length in all four float types, with any constants, bounds and limit. It covers every step, including those that round to a whole number or clamp, as well as ties, subnormals, overflow, both zeros, infinities and NaNs. It's proved of a model of floats, and rests on the three things listed below.
 - Two readings that have the same float after some step pass or fail together, as when they're rounded or clamped to it, or a bound replaces a NaN.
-- An answer's ranges ascend, never overlap or touch, and hold only values of the raw type. Each set of floats on the way there is in order too, and within its format.
+- An answer's ranges ascend, never overlap or touch, and hold only values of the raw type.
 - `has` is true exactly for the readings whose value, or a float's `bits()`, is in the ranges, and `is_empty` exactly when there are no ranges.
 - `screen` gives exactly the positions of the readings that `has` accepts, and `count` gives how many there are, for any array and any number of ranges, on one core or several.
 - `union`, `intersection` and `complement` have exactly the readings that are in either answer, in both, and not in the answer. That goes for their ranges too, down to each NaN's bit pattern.
-- `as_values` gives ranges that ascend and never overlap or touch, with -0 just below +0. Every end passes and isn't a NaN, and any other number is in a range exactly when `has` accepts it. `has_nan` is true exactly when the answer has some NaN's bits, and `failing_zero` is as its table says. Printing is only tested.
-- Comparing a reading with those ends by the real `<=` accepts every number that passes, and no other but the failing zero. For F16 alone that's only tested, by checking that all of them compare in the order that the ranges go by.
+- The ranges from `as_values` hold exactly the readings that `has` accepts, apart from NaNs, and every end is one of them. They ascend and never overlap or touch, with -0 just below +0.
+- `has_nan` is true exactly when some NaN is in the answer. `failing_zero` is the zero that's left out if just one is, and otherwise none.
+- A filter that checks `low <= reading and reading <= high` agrees with `has`, except on NaNs and the failing zero. For F16 that's only tested.
 - `passing`, and each method in the table of answers, always ends and never panics. That doesn't cover running out of memory (see Speed).
 
-The first two of those proofs take three things as given, which are only tested (tests/model.tests):
-- **Real floats behave as solver/ieee.stet says.** That's a model of IEEE 754 in exact arithmetic, which shares only the widths of each format's fields with the solver. It's compared with real floats on zeros, infinities and NaN, at each format's extremes, around halves and whole numbers, and along generated chains.
+Printing an answer or its values is only tested.
+
+The first two rules are what tie an answer to your own code. Their proofs take three things as given, which are only tested (tests/model.tests):
+- **Real floats behave as solver/ieee.stet says.** That's a model of IEEE 754 in exact arithmetic, which shares only the widths of each format's fields with the solver. It doesn't cover code that flushes subnormals to zero or changes the rounding mode. It's compared with real floats on zeros, infinities and NaN, at each format's extremes, around halves and whole numbers, and along generated chains.
 - **A chain records the steps that you asked for,** as when `subtract(c)` becomes `x * 1 + -c`. The proof starts from the recorded steps.
 - **An F32, F16 or BF16 constant, bound or limit keeps its value** when the chain stores it as an F64. Every F16 and BF16 is tried.
 
@@ -148,7 +151,9 @@ The whole package is also tested without the model:
 - The proofs are about the source, so the scripts in test/ try built programs, with real vectors and several cores. They check four chains on all 2^32 readings, screen every raw type around the ends of up to 1,000 ranges, screen arrays of up to 50 million readings, and solve chains with tens of thousands of stretches.
 - slow/cold_pages.sh checks that counting keeps up with screening, for every raw type. It compares times, so run it by hand on a quiet Linux machine.
 
-Proving it all from nothing takes about four minutes on four cores. A release of a program that uses the package proves a part again, which adds about 15 seconds the first time.
+Proving it all from nothing takes about four minutes on four cores.
+
+A program that uses the package proves a part of it again, in `stet prove` and `stet release`. **At present that fails, so the program can't be released** (see REVIEWS.md). `stet build` works.
 
 ## How it works
 The comparison becomes a set of floats (solver/float_set.stet). For each step, from the last to the first, solver/format.stet finds the real numbers at which rounding enters and leaves each range of the set, solver/operation.stet solves for the inputs that reach them, and solver/step.stet makes those the next set. solver/dyadic.stet does that arithmetic in 128-bit integers. solver/whole.stet solves the steps that round to a whole number, and solver/bounds.stet those that clamp. solver/readings.stet turns the last set into readings, and solves a stretch at a time if the sets grow too large.
