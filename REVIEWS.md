@@ -36,3 +36,25 @@ All of this ran in built programs, in a project that added the package as README
 - F32 arrays of 0 to 20 million readings, with NaNs that the processor made, at the sizes where screening changes its method, on one core and on four.
 - README.md's filter, and the same one for F16, where it isn't proved: 2,048 answers, each on all 65,536 readings.
 - README.md's examples, which print what it says.
+
+## 2027-01-08, a second look, of 6301795, with the same Stet
+I found no new bug. **The one above is still open.** It also stops the release of a program that adds the tar from `stet publish`, and `stet release --lib python` of a library that uses the package.
+
+### For the owner to decide
+README.md defines the step in the first of these, and says that more ranges cost more, so I don't count them as bugs.
+1. **Should README.md warn that C's `fmin` and `fmax` aren't quite `min_ignoring_nan` and `max_ignoring_nan`?** Its hint leads a user of C or Rust to those steps, and then the answer can differ from their code's, with no warning.
+   - Zeros: for an i16, `1.0f / fmaxf(raw * -0.5f, 0.0f) > 100.0f` passes the reading 0 with gcc 12 and glibc. The chain gives `[1..=32767]`, since it keeps the -0. Rust's `max` passed that reading when optimized, and failed it when not.
+   - Signaling NaNs: glibc's `fminf(x, 5.0f) == 5.0f` fails the F32 0x7f800001, and the chain passes it.
+2. **Will anyone screen short packets against thousands of ranges?** Each call of `count` takes time for every range, however few readings it's given. With 131,072 ranges, a million u32s took 0.05 seconds in one call, 0.3 by `has` on each, and 15 in packets of 64. The packets were slower than `has` from 256 ranges up.
+3. **Will anyone join tens of thousands of answers, one at a time?** Adding one allowed display value after another by `union` took 0.01 seconds for 1,000 values, 1.6 for 10,000 and 56 for 50,000.
+4. **Will the package be published?** `stet publish` passes, with two warnings. Importers will have to prove the claims that they rely on, because of 11 `proved require` lines that use a proofs folder (`malformed-claim`). And tests/model.tests won't run for them, because of its imports that start with `/`.
+
+### Tried, with nothing found
+All of this ran in projects that added the package.
+- 200,000 random chains against C code on the processor's own floats, F16 included, with BF16 rounded by hand. They had every step, comparison and raw type, and were tried at 18 million readings, among them each end and its neighbor.
+- The same chains in other builds: `--no-avx512`, `--dev`, `--min`, JavaScript and Wasm. Ranges, printed values, `has`, `screen` and `count` all matched the plain build's. I couldn't build for ARM here.
+- Every finite F16 and BF16 but the zeros, printed as an end. Each reads back as itself.
+- Large arrays screened from inside `parallel.map` and `cores.map`, and, through a Python library, from 16 threads and after a fork.
+- Three chains with subnormals, solved in a host that had turned on flush-to-zero or changed the rounding mode. The answers didn't change.
+- Answers solved at build time in a `const`, and a user's own generic code and tests.
+- Up to 100,000 repeats of `divide_into` and an offset, or of `abs().sqrt()`, which each took under 0.1 seconds.
