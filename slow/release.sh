@@ -1,0 +1,30 @@
+#!/bin/sh
+set -e
+
+# Adds the package to new projects as README.md says, and proves, releases and runs a program in
+# each. Such a project proves some of the package's claims again, without this one's saved proofs.
+package=$PWD
+projects=$(mktemp -d)
+trap 'rm -rf "$projects"' EXIT
+
+# Takes a name and what the program should print, and reads the program from standard input.
+release() (
+  mkdir "$projects/$1"
+  cd "$projects/$1"
+  stet new . tool empty </dev/null >/dev/null
+  stet add "$package" lab/preimage </dev/null >/dev/null
+  cat >src/main.stet
+
+  # Without --fresh, this machine's cache could supply a proof that a user's wouldn't find.
+  stet prove --fresh
+  stet release
+  printed=$(out/main)
+  [ "$printed" = "$2" ] || { echo "$1 printed: $printed" >&2; exit 1; }
+)
+
+awk '/^```$/ && inside { exit } inside; /^```stet$/ { inside = 1 }' README.md | release readme \
+'[654..=65535]
+[2, 3]
+[580..=653]'
+
+echo "the programs that use the package can be released"
