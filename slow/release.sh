@@ -27,4 +27,7 @@ awk '/^```$/ && inside { exit } inside; /^```stet$/ { inside = 1 }' README.md | 
 [2, 3]
 [580..=653]'
 
+sed 's|^import preimage|import lab/preimage|' tests/whole_interface.stet | release whole_interface \
+'every part works'
+
 echo "the programs that use the package can be released"
