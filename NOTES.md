@@ -12,6 +12,7 @@
 6. Whatever constants and limit I give, I get an answer and not a crash, and no chain is refused. The one limit is that folding a reading of 32 or 64 bits with `abs` more than about 25 times may run out of memory.
 7. Readings that are rounded or clamped to the same float pass or fail together, including those whose NaN was replaced by a bound.
 8. Each end of a range of values is exactly a value of my raw type that passes, and not a rounded one.
+9. A program that uses the package as README.md shows can be proved and released, whatever raw types, steps and parts of an answer it uses.
 
 ## Other rules
 - A raw integer 0 converts to +0. The sign of a zero only shows after `divide_into`, where it picks the infinity.

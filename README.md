@@ -24,6 +24,8 @@ fn main() {
 }
 ```
 
+Your `stet prove` and `stet release` prove a part of the package again. So a first release takes about 40 seconds on four cores, or about two minutes if your program uses all twelve raw types. Later ones reuse those proofs.
+
 demo/main.stet is another program to start from. Build it with `stet build demo/main.stet -o tmp/demo`, and run `tmp/demo`.
 
 ### Chains
@@ -149,11 +151,10 @@ The whole package is also tested without the model:
 - For every raw type, the ranges of values of generated chains, and of their unions, intersections and complements, are tried at each end, next to it and at random.
 - Chains of 24 to 48 folds with few stretches are solved within 32 MB, for every raw type, and so are those of up to 36 with rounding and bounds among the folds. No limit on time or memory is proved.
 - The proofs are about the source, so the scripts in test/ try built programs, with real vectors and several cores. They check four chains on all 2^32 readings, screen every raw type around the ends of up to 1,000 ranges, screen arrays of up to 50 million readings, and solve chains with tens of thousands of stretches.
+- slow/release.sh proves, releases and runs programs in projects of their own, among them the first example above, and one that uses every raw type, step and part of an answer. It takes some minutes, so run it by hand after changing a proof.
 - slow/cold_pages.sh checks that counting keeps up with screening, for every raw type. It compares times, so run it by hand on a quiet Linux machine.
 
 Proving it all from nothing takes about four minutes on four cores.
-
-A program that uses the package proves a part of it again, in `stet prove` and `stet release`. **At present that fails, so the program can't be released** (see REVIEWS.md). `stet build` works.
 
 ## How it works
 The comparison becomes a set of floats (solver/float_set.stet). For each step, from the last to the first, solver/format.stet finds the real numbers at which rounding enters and leaves each range of the set, solver/operation.stet solves for the inputs that reach them, and solver/step.stet makes those the next set. solver/dyadic.stet does that arithmetic in 128-bit integers. solver/whole.stet solves the steps that round to a whole number, and solver/bounds.stet those that clamp. solver/readings.stet turns the last set into readings, and solves a stretch at a time if the sets grow too large.

@@ -15,9 +15,11 @@ release() (
   stet add "$package" lab/preimage </dev/null >/dev/null
   cat >src/main.stet
 
-  # Without --fresh, this machine's cache could supply a proof that a user's wouldn't find.
-  stet prove --fresh
+  # This machine's cache could supply a proof that a user's wouldn't find.
+  export STET_CACHE="$projects/$1.cache"
+  stet prove
   stet release
+  [ ! -e proofs/found ] || { echo "$1 only just found:" $(ls proofs/found) >&2; exit 1; }
   printed=$(out/main)
   [ "$printed" = "$2" ] || { echo "$1 printed: $printed" >&2; exit 1; }
 )

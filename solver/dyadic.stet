@@ -247,10 +247,7 @@ fn Dyadic.widened(self, bits: Int) -> Dyadic {
   claim @significand == 0 or has_width(max(result.significand, -result.significand), bits)
 
   width = bit_width(@significand)
-  proof if @significand != 0 {
-    shifts_to_width(max(@significand, -@significand), width, bits)
-  }
-
+  proof widens(@significand, width, bits)
   @shifted(bits - width)
 }
 

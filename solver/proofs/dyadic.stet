@@ -77,6 +77,24 @@ proof fn shifts_to_width(size: Int, width: Int, bits: Int) {
   shift_of_sum(width - 1, bits - width)
 }
 
+proof fn widens(significand: Int, width: Int, bits: Int) {
+  spec size = max(significand, -significand)
+  spec wide = significand * (1 << max(bits - width, 0))
+
+  require 0 < bits <= long_bits, size < 1 << bits
+  require if significand == 0 { width == 0 } else { has_width(size, width) }
+
+  claim 0 <= width <= bits, have_same_sign(wide, significand)
+  claim significand == 0 or has_width(max(wide, -wide), bits)
+  claim -(1 << long_bits) < wide < 1 << long_bits
+
+  if significand != 0 {
+    shifts_to_width(size, width, bits)
+    prove max(wide, -wide) == size * (1 << (bits - width))
+    prove 1 << bits <= 1 << long_bits
+  }
+}
+
 proof fn quotient_in_units(
   odd: Dyadic,
   top: Int,

@@ -84,6 +84,22 @@ pub proof fn flat_gives_one_result(operation: Operation, sign: Sign, size: Int) 
   claim operation.applied(:number(sign.applied(size))) == operation.applied(value_of(sign.factor))
 }
 
+pub proof fn keeps_zeros(line: Operation, is_rising: Bool) {
+  spec (of_minus, of_plus) = (line.applied(:zero(true)), line.applied(:zero(false)))
+
+  require line.is_line(), line.true_slope(:positive) == if is_rising { :rising } else { :falling }
+  require line.overshoot(:positive, 0, 0) == 0
+
+  claim of_minus is :zero(_), of_plus is :zero(_)
+  claim of_minus == :zero(is_rising) or of_plus == :zero(not is_rising)
+
+  if line is :mul_add(_, offset) {
+    kind_of(offset)
+    prove value_of(offset).units() == 0
+    prove value_of(offset) is :zero(_)
+  }
+}
+
 proof fn kinds_of_constants(operation: Operation) {
   claim match operation {
     :mul_add(factor, offset) => is_classed(factor) and is_classed(offset)

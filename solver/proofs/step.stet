@@ -191,13 +191,50 @@ proof fn root_splits_line(step: Step, is_rising: Bool, output: Format, rank: Int
         }
     }
   } by {
-    unfold step.applied(input)
-    ieee.midpoint_splits(output, rank, 0)
-    ieee.sizes_are_in_order(step.input, 0, ieee.magnitude(input))
-    if ieee.magnitude(input) < highest_rank(step.input) {
-      compares_with_root(step, :positive, target, root, input)
-      overshoot_decides(step.operation, :positive, target, ieee.signed_size(step.input, input))
+    if ieee.magnitude(input) == highest_rank(step.input) {
+      line_keeps_infinities(step, is_rising, input)
+    } else {
+      root_splits_finite(step, is_rising, output, rank, root, input)
     }
+  }
+}
+
+proof fn line_keeps_infinities(step: Step, is_rising: Bool, input: Int) {
+  require step.is_sloping_line(is_rising), ieee.magnitude(input) == highest_rank(step.input)
+  claim step.applied(input) == :infinite((input < 0) == is_rising)
+
+  unfold step.applied(input)
+}
+
+proof fn root_splits_finite(
+  step: Step,
+  is_rising: Bool,
+  output: Format,
+  rank: Int,
+  root: Int,
+  input: Int,
+) {
+  spec target = ieee.midpoint_below(output, rank)
+  spec size = ieee.signed_size(step.input, input)
+
+  require step.is_sloping_line(is_rising), -highest_rank(output) <= rank <= highest_rank(output)
+  require step.operation.has_root(:positive, target, root)
+  require ieee.magnitude(input) < highest_rank(step.input)
+  require rank != 0 or root != 0 or ieee.magnitude(input) != 0
+
+  claim (reaches(output, step.applied(input), rank) == is_rising)
+    == is_past(size, root, tie_crosses(rank, is_rising))
+  claim scale.have_same_sign(size, if ieee.magnitude(input) == 0 { 0 } else { input })
+
+  unfold step.applied(input)
+  ieee.midpoint_splits(output, rank, 0)
+  ieee.sizes_are_in_order(step.input, 0, ieee.magnitude(input))
+  compares_with_root(step, :positive, target, root, input)
+  overshoot_decides(step.operation, :positive, target, size)
+  if ieee.magnitude(input) != 0 {
+    prove step.applied(input) == step.operation.applied(:number(size))
+  } else {
+    prove size == 0 and step.applied(input) == step.operation.applied(:zero(input < 0))
   }
 }
 
@@ -232,7 +269,11 @@ proof fn zeros_give_zeros(step: Step, is_rising: Bool, output: Format) {
   claim step.applied(-1) == :zero(is_rising) or step.applied(0) == :zero(not is_rising)
 
   ieee.sizes_at_the_ends(step.input)
+  ieee.midpoint_splits(output, 0, 0)
   compares_with_root(step, :positive, 0, 0, 0)
+  operation.keeps_zeros(step.operation, is_rising)
+  unfold step.applied(-1)
+  unfold step.applied(0)
 }
 
 proof fn root_splits_magnitudes(step: Step, sign: Sign, output: Format, rank: Int, root: Int) {
