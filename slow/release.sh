@@ -32,4 +32,11 @@ awk '/^```$/ && inside { exit } inside; /^```stet$/ { inside = 1 }' README.md | 
 sed 's|^import preimage|import lab/preimage|' tests/whole_interface.stet | release whole_interface \
 'every part works'
 
+# If nothing calls a generic function, what it uses has to be proved from the traits alone.
+{
+  sed -e 's|^import preimage|import lab/preimage|' -e 's|^fn check_raw|pub &|' -e '/^fn main/,$d' \
+    tests/whole_interface.stet
+  echo 'fn main() { Console.print("no raw type was chosen") }'
+} | release generic 'no raw type was chosen'
+
 echo "the programs that use the package can be released"
