@@ -2,6 +2,7 @@
 
 import half { BF16, F16 }
 import ./solver/format { Format }
+import ./solver/ieee
 import ./solver/ranges { Point, Range, highest_point }
 
 // A type that a chain's steps can round to.
@@ -43,7 +44,14 @@ pub trait Raw: Plain + Shown {
   code(self) -> Self.Code uses nothing
     claim result.as_point() <= Self.highest_code
 
+  // Only a NaN can come back with another code.
   from_code(code: Self.Code) -> Self uses nothing
+    claim every point: Point {
+      if Self.Code.values.has(point) and Self.Code.from_point(point) == code {
+        result.code().as_point() == point
+          or (Self.float_format is some(format) and ieee.from_bits(format, point) is none)
+      }
+    }
 }
 
 u8 is Raw {

@@ -59,6 +59,8 @@ internal spec fn Values.is_in_order(self) -> Bool {
 }
 
 internal fn Values.of_codes(codes: [Range]) -> Values<R> {
+  require R.float_format is not some(format)
+    or (R.Code.values.first == 0 and R.Code.values.last / 2 < format.sign_bit())
   proved require is_canonical(codes), is_within(codes, R.Code.values.first, R.Code.values.last)
 
   format = R.float_format else return Values {
