@@ -125,6 +125,20 @@ test "README's filter is right about NaN and both zeros" {
   expect passes(large.complement().as_values(), reading) != (1.0 / reading >= 2.0)
 }
 
+test "a float end is printed with the digits that it has as an F64" {
+  fever = Chain<F32, F32>.new().multiply(1.8).add(32.0).passing(:greater(100.4))
+  expect "{fever.as_values()}" == "[38.00000762939453..=Infinity]"
+  expect "{fever.as_values().ranges[0]}" == "38.00000762939453..=Infinity"
+  expect "{fever.complement().as_values()}" == "[-Infinity..=38.000003814697266] and NaN"
+
+  large = Chain<BF16, F32>.new().passing(:greater(1e9))
+  expect "{large.as_values()}" == "[1002438656..=Infinity]"
+  tenths = Chain<F16, F32>.new().multiply(10.0).round().passing(:equal(-25.0))
+  expect "{tenths.as_values()}" == "[-2.548828125..=-2.451171875]"
+  inverse = Chain<F32, F32>.new().divide_into(1.0).passing(:less(-2.0))
+  expect "{inverse.as_values()}" == "[-0.4999999701976776..=-0], but not 0"
+}
+
 fn printed_end<R: Raw>(end: R) -> F64 {
   text = "{ValueRange { low: end, high: end }}"
   text.cut_text("..=").0.to_float() else panic("{text} doesn't start with a number")
