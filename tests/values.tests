@@ -2,6 +2,7 @@
 
 import half { BF16, F16 }
 import preimage { Chain, Passing, Raw, ValueRange, Values }
+import random
 
 const infinity = F32.infinity()
 
@@ -139,15 +140,39 @@ test "a float end is printed with the digits that it has as an F64" {
   expect "{inverse.as_values()}" == "[-0.4999999701976776..=-0], but not 0"
 }
 
-fn printed_end<R: Raw>(end: R) -> F64 {
-  text = "{ValueRange { low: end, high: end }}"
-  text.cut_text("..=").0.to_float() else panic("{text} doesn't start with a number")
+// The text of each end of a range from this reading to itself.
+fn printed_ends<R: Raw>(end: R) -> List<Text> {
+  "{ValueRange { low: end, high: end }}".split_text("..=").map(text => "{text}")
 }
 
-test "a printed F16 or BF16 is read back as the same one" {
+// Reads the end back as an F64, and as its own type. Comparing bits tells the zeros apart.
+fn expect_exact<R: Raw + Equal>(end: R, exact: F64, read_own: fn(Str) -> R?) {
+  if not exact.is_finite() { return }
+  for text in printed_ends(end) {
+    expect text.to_float()?.bits() == exact.bits()
+    expect read_own(text) == some(end)
+  }
+}
+
+test "a printed F16 or BF16 is read back as the same one, and as the same F64" {
   for bits in 0..=0xffff {
     (f16, bf16) = (F16.from_bits(u16(bits)), BF16.from_bits(u16(bits)))
-    if f16.to_f32().is_finite() { expect F16.from_f64(printed_end(f16)) == f16 }
-    if bf16.to_f32().is_finite() { expect BF16.from_f64(printed_end(bf16)) == bf16 }
+    expect_exact(f16, f16.to_f32(), text => text.to_float().map(x => F16.from_f64(x)))
+    expect_exact(bf16, bf16.to_f32(), text => text.to_float().map(x => BF16.from_f64(x)))
   }
+}
+
+test "a printed F32 or F64 is read back as the same one, and as the same F64" (seed: u64) {
+  var rng = random.new(seed)
+  for _ in 0..100 {
+    bits = rng.next() >> (if rng.chance(0.2) { rng.below(64) } else { 0 })
+    (f32, f64) = (F32.from_bits(u32.wrap(bits)), F64.from_bits(bits))
+    expect_exact(f32, f32, text => text.to_f32())
+    expect_exact(f64, f64, text => text.to_float())
+  }
+}
+
+test "a printed integer has all of its digits" (unsigned: u64, signed: Int) {
+  expect printed_ends(unsigned).all(text => text.to_u64() == unsigned)
+  expect printed_ends(signed).all(text => text.to_int() == signed)
 }
