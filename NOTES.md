@@ -13,6 +13,7 @@
 7. Readings that are rounded or clamped to the same float pass or fail together, including those whose NaN was replaced by a bound.
 8. Each end of a range of values is exactly a value of my raw type that passes, and not a rounded one.
 9. A program that uses the package as README.md shows can be proved and released, whatever raw types, steps and parts of an answer it uses.
+10. An end in printed ranges of values is exactly that end, whether I read it back as my raw type or, for a float, as an F64.
 
 ## Other rules
 - A raw integer 0 converts to +0. The sign of a zero only shows after `divide_into`, where it picks the infinity.

@@ -78,9 +78,8 @@ If R is a float, `ranges` are of its bit patterns, as `bits()` gives them. The F
 
 ```stet
 fever = Chain<F32, F32>.new().multiply(1.8).add(32.0).passing(:greater(100.4))
-Console.print("{fever.as_values()}")  // [38.000008..=Infinity]
-Console.print("{fever.as_values().ranges[0].low}")  // 38.000008
-Console.print("{fever.complement().as_values()}")  // [-Infinity..=38.000004] and NaN
+Console.print("{fever.as_values()}")  // [38.00000762939453..=Infinity]
+Console.print("{fever.complement().as_values()}")  // [-Infinity..=38.000003814697266] and NaN
 
 inverse = Chain<F32, F32>.new().divide_into(1.0)
 Console.print("{inverse.passing(:at_least(2.0)).as_values()}")  // [0..=0.5], but not -0
@@ -104,7 +103,15 @@ fn passes(values: Values<F32>, reading: F32) -> Bool {
 }
 ```
 
-An F16 or a BF16 is compared by its `to_f32()`. A printed end has enough digits to be read back as the same R, so read it as an R and not as a wider float. A range prints -0 with its sign, though Stet prints that number by itself as 0.
+An F16 or a BF16 is compared by its `to_f32()`.
+
+When you print ranges of values, or one of them, a float end has the digits that it has as an F64, and -0 has its sign. So it's exact whether you read it back as an R or as an F64. But an end that you print by itself is printed by Stet, which shows the fever's `low` as 38.000008, and -0 as 0. To get its exact digits and sign, pass it to this function, after `to_f32()` if it's an F16 or a BF16:
+
+```stet
+fn exact_text(end: F64) -> Text {
+  if end.bits() == 1 << 63 { "-0" } else { "{end}" }
+}
+```
 
 ## Speed
 Solving a chain like the first one above takes about 0.2 microseconds. These are nanoseconds for each reading, on a shared machine with four cores and AVX-512, from bench/main.stet. Each pair is for `screen` and `count`, which take about the same time for every raw type. The times in brackets are for running that chain's float code on vectors, on one core.
@@ -139,7 +146,7 @@ These are proved, for all twelve raw types:
 - A filter that checks `low <= reading and reading <= high` agrees with `has`, except on NaNs and the failing zero. For F16 that's only tested.
 - `passing`, and each method in the table of answers, always ends and never panics. That doesn't cover running out of memory (see Speed).
 
-Printing an answer or its values is only tested.
+Printing an answer or its values is only tested. Every finite F16 and BF16, and generated F32s and F64s, are printed as ends and read back, both as their own type and as F64s.
 
 The first two rules are what tie an answer to your own code. Their proofs take three things as given, which are only tested (tests/model.tests):
 - **Real floats behave as solver/ieee.stet says.** That's a model of IEEE 754 in exact arithmetic, which shares only the widths of each format's fields with the solver. It doesn't cover code that flushes subnormals to zero or changes the rounding mode. It's compared with real floats on zeros, infinities and NaN, at each format's extremes, around halves and whole numbers, and along generated chains.

@@ -52,6 +52,9 @@ pub trait Raw: Plain + Shown {
           or (Self.float_format is some(format) and ieee.from_bits(format, point) is none)
       }
     }
+
+  // A float's value, which an F64 holds exactly. It's none for an integer.
+  widened(self) -> F64? uses nothing { none }
 }
 
 u8 is Raw {
@@ -99,6 +102,7 @@ F64 is Raw {
   highest_code = 0xfff0_0000_0000_0000
   fn code(self) -> u64 { @bits() }
   fn from_code(code: u64) -> F64 { F64.from_bits(code) }
+  fn widened(self) -> F64? { @as_f64() }
 }
 
 F32 is Raw {
@@ -106,18 +110,21 @@ F32 is Raw {
   highest_code = 0xff80_0000
   fn code(self) -> u32 { @bits() }
   fn from_code(code: u32) -> F32 { F32.from_bits(code) }
+  fn widened(self) -> F64? { @as_f64() }
 }
 
 F16 is Raw {
   float_format = :f16
   fn code(self) -> u16 { @bits() }
   fn from_code(code: u16) -> F16 { F16.from_bits(code) }
+  fn widened(self) -> F64? { @as_f64() }
 }
 
 BF16 is Raw {
   float_format = :bf16
   fn code(self) -> u16 { @bits() }
   fn from_code(code: u16) -> BF16 { BF16.from_bits(code) }
+  fn widened(self) -> F64? { @as_f64() }
 }
 
 // Lets a bound be narrowed to the codes' own width, so that a vector holds as many as it can.

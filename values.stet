@@ -9,7 +9,7 @@ import ./solver/ranges as sets { Point, Range, covers, is_canonical, is_within }
 pub data ValueRange<R: Raw> { low: R, high: R }
 
 ValueRange<R: Raw> is Shown {
-  fn text(self) -> Text { "{signed_text(@low)}..={signed_text(@high)}" }
+  fn text(self) -> Text { "{exact_text(@low)}..={exact_text(@high)}" }
 }
 
 // The readings that pass a test. `low <= reading and reading <= high` is true of some range for
@@ -27,7 +27,7 @@ Values<R: Raw> is Shown {
   fn text(self) -> Text {
     var text = "{@ranges}"
     if @has_nan { text.add(" and NaN") }
-    if @failing_zero is some(zero) { text.add(", but not {signed_text(zero)}") }
+    if @failing_zero is some(zero) { text.add(", but not {exact_text(zero)}") }
     text
   }
 }
@@ -111,8 +111,9 @@ fn at_rank<R: Raw>(rank: Point) -> R {
   R.from_code(R.Code.from_point(code))
 }
 
-// Stet prints -0 as 0, which may be a reading that fails.
-fn signed_text<R: Raw>(raw: R) -> Text {
-  is_minus_zero = R.float_format is some(format) and raw.code().as_point() == format.sign_bit()
-  if is_minus_zero { "-0" } else { "{raw}" }
+// Stet prints a narrow float with just the digits that tell it from others of its type, and -0 as
+// 0. Either may be a reading that fails.
+fn exact_text<R: Raw>(raw: R) -> Text {
+  float = raw.widened() else return "{raw}"
+  if float.bits() == 1 << 63 { "-0" } else { "{float}" }
 }

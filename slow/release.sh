@@ -29,6 +29,21 @@ awk '/^```$/ && inside { exit } inside; /^```stet$/ { inside = 1 }' README.md | 
 [2, 3]
 [580..=653]'
 
+release fever '[38.00000762939453..=Infinity]
+[-Infinity..=38.000003814697266] and NaN
+[1, 3] 2' <<'END'
+import lab/preimage { Chain }
+
+fn main() {
+  fever = Chain<F32, F32>.new().multiply(1.8).add(32.0).passing(:greater(100.4))
+  Console.print("{fever.as_values()}")
+  Console.print("{fever.complement().as_values()}")
+
+  readings: List<F32> = [38.000004, 38.000008, F32.nan(), 40.0]
+  Console.print("{fever.screen(readings).list()} {fever.count(readings)}")
+}
+END
+
 sed 's|^import preimage|import lab/preimage|' tests/whole_interface.stet | release whole_interface \
 'every part works'
 

@@ -13,7 +13,7 @@ fn ends<R: Raw>(answer: Passing<R>) -> List<(R, R)> {
 test "negative values come first, and a range runs through zero" {
   far = Chain<F32, F32>.new().add(20.0).abs().passing(:greater(5.0))
   expect ends(far) == [(-infinity, -25.000002), (-14.999999, infinity)]
-  expect "{far.as_values()}" == "[-Infinity..=-25.000002, -14.999999..=Infinity]"
+  expect "{far.as_values()}" == "[-Infinity..=-25.000001907348633, -14.999999046325684..=Infinity]"
   expect "{far}" == "[0..=2139095040, 2147483648..=3245342719, 3251109889..=4286578688]"
 }
 
@@ -77,12 +77,12 @@ test "a zero that fails is named if the other passes, and isn't joined over" {
   positive = inverse.passing(:greater(0.0)).as_values()
   expect positive.ranges[0].low.bits() == 0
   expect positive.failing_zero?.bits() == 0x8000_0000
-  expect "{positive}" == "[0..=3.4028235e+38], but not -0"
+  expect "{positive}" == "[0..=3.4028234663852886e+38], but not -0"
 
   minus_zero = inverse.passing(:equal(-F64.infinity()))
   expect "{minus_zero.as_values()}" == "[-0..=-0], but not 0"
   expect "{minus_zero.complement().as_values()}"
-    == "[-Infinity..=-1e-45, 0..=Infinity] and NaN, but not -0"
+    == "[-Infinity..=-1.401298464324817e-45, 0..=Infinity] and NaN, but not -0"
 }
 
 test "zeros that pass or fail together need no mention" {
@@ -105,12 +105,24 @@ test "each F16 is between the ends that its neighbors give" {
 test "README's example of values" {
   fahrenheit = Chain<F32, F32>.new().multiply(1.8).add(32.0)
   fever = fahrenheit.passing(:greater(100.4))
-  expect "{fever.as_values()}" == "[38.000008..=Infinity]"
-  expect "{fever.as_values().ranges[0].low}" == "38.000008"
-  expect "{fever.complement().as_values()}" == "[-Infinity..=38.000004] and NaN"
+  expect "{fever.as_values()}" == "[38.00000762939453..=Infinity]"
+  expect "{fever.complement().as_values()}" == "[-Infinity..=38.000003814697266] and NaN"
 
   inverse = Chain<F32, F32>.new().divide_into(1.0)
   expect "{inverse.passing(:at_least(2.0)).as_values()}" == "[0..=0.5], but not -0"
+}
+
+fn exact_text(end: F64) -> Text {
+  if end.bits() == 1 << 63 { "-0" } else { "{end}" }
+}
+
+test "README's function gives one end's exact digits and sign" {
+  fever = Chain<F32, F32>.new().multiply(1.8).add(32.0).passing(:greater(100.4))
+  low = fever.as_values().ranges[0].low
+  expect "{low}" == "38.000008" and exact_text(low) == "38.00000762939453"
+
+  high = Chain<F16, F32>.new().divide_into(1.0).passing(:less(-2.0)).as_values().ranges[0].high
+  expect exact_text(high.to_f32()) == "-0"
 }
 
 fn passes(values: Values<F32>, reading: F32) -> Bool {
