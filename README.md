@@ -56,7 +56,20 @@ Console.print("{shown.passing(:equal(50.0)).ranges}")  // [29098..=29622]
 Console.print("{shown.passing(:equal(100.0)).ranges}")  // [55313..=65535]
 ```
 
-The chain has to match what the original code really does. In C, comparing a `float` with `25.3` widens it first, so add `to_f64()`. If your compiler fuses a multiply and an add, use `mul_add`. C's `fmin` and Rust's `min` ignore a NaN, and Python's `round` sends halves to the even number.
+The chain has to match what the original code really does. In C, comparing a `float` with `25.3` widens it first, so add `to_f64()`. If your compiler fuses a multiply and an add, use `mul_add`. Python's `round` sends halves to the even number.
+
+C's `fmin` and `fmax`, and Rust's `min` and `max`, ignore a NaN, so the nearest steps are `min_ignoring_nan` and `max_ignoring_nan`. But compilers and libraries differ in two cases, so check what yours does:
+- **A tie between -0 and +0.** These steps keep x, and your code may give either zero. That can only change an answer if the bound is a zero, x can be the other one, and a later `divide_into` turns the sign into an infinity. An integer reading can get there too, since 0 times a negative number is -0. If your code prefers +0 and the bound is +0, follow the step with `add(0.0)`, which changes -0 to +0 and nothing else. With a bound of -0, the step already prefers +0. The plain `max` prefers +0 too, but keeps a NaN, and the plain `min` prefers -0.
+- **A signaling NaN,** such as the F32 0x7f800001. These steps ignore it like any other NaN, and your code may return a NaN, as glibc's does. So the chain's minimum of that reading and 5 equals 5, and yours may not. That can only change an answer if a float reading or the bound is a signaling NaN, and is still one at that step. Arithmetic makes it an ordinary NaN, but `negate` and `abs` don't. No chain tells the two kinds apart, so if you can get such readings, check them yourself.
+
+```stet
+// The original test is `1.0f / fmaxf(raw * -0.5f, 0.0f) > 100.0f`, where raw is an i16.
+halved = Chain<i16, F32>.new().multiply(-0.5).max_ignoring_nan(0.0)
+Console.print("{halved.divide_into(1.0).passing(:greater(100.0))}")  // [1..=32767]
+
+// If that fmaxf prefers +0, the reading 0 passes too.
+Console.print("{halved.add(0.0).divide_into(1.0).passing(:greater(100.0))}")  // [0..=32767]
+```
 
 ### Answers
 `chain.passing(test)` takes `:less(limit)`, `:at_most(limit)`, `:greater(limit)`, `:at_least(limit)`, `:equal(limit)`, `:not_equal(limit)` or `:is_nan`. A NaN passes only the last two. The answer is a `Passing<R>`:
