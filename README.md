@@ -140,6 +140,8 @@ A large array goes as fast as memory can supply it. A longer chain costs no more
 
 Each `abs` folds the chain's value, which can also double the time and memory for solving. Past about 16 such folds, the cost goes instead by the number of *stretches*, which are runs of readings that have the same sign at every fold. Each takes up to about 5 KB, and a time that grows with the folds times the steps. With 40 folds, a u8 takes 0.1 seconds and 20 MB, and a u16 up to 7 seconds and 230 MB. A wider type can have far more stretches: 22 folds of an F64 give two million ranges in 4 seconds and 260 MB, and 30 would need about 60 GB.
 
+A packet of any size costs no more than about what `has` costs on each of its readings, plus 10 to 30 nanoseconds for the call. Against 131,072 ranges, a million u32s in packets of 64 take about 0.15 seconds either way. The exception is on a processor without AVX-512, where 64-bit readings against about 64 to 128 ranges can take two or three times as long as `has` on each.
+
 `as_values` works its ranges out on each call, and takes about 0.35 seconds for four million of them.
 
 An array of 128 KB or more is shared among the cores, and `STET_CORES=1` keeps it on one. A call that has to wake the other cores pays about 5 microseconds for it. Any program that screens or counts also gets Stet's runtime for threads, which adds about 1 MB to its file and 0.6 MB to its memory.
@@ -172,13 +174,14 @@ The whole package is also tested without the model:
 - Chains of 24 to 48 folds with few stretches are solved within 32 MB, for every raw type, and so are those of up to 36 with rounding and bounds among the folds. No limit on time or memory is proved.
 - The proofs are about the source, so the scripts in test/ try built programs, with real vectors and several cores. They check four chains on all 2^32 readings, screen every raw type around the ends of up to 1,000 ranges, screen arrays of up to 50 million readings, and solve chains with tens of thousands of stretches.
 - slow/release.sh proves, releases and runs programs in projects of their own, among them the first example above, and one that uses every raw type, step and part of an answer. It takes some minutes, so run it by hand after changing a proof.
-- slow/cold_pages.sh checks that counting keeps up with screening, for every raw type. It compares times, so run it by hand on a quiet Linux machine.
+- test/short_packets.sh checks that packets of 64 keep up with `has` against 131,072 ranges.
+- slow/packet_speed.sh does that more closely, for many sizes of packet and numbers of ranges, and slow/cold_pages.sh checks that counting keeps up with screening, for every raw type. They compare times, so run them by hand on a quiet Linux machine.
 
 Proving it all from nothing takes about four minutes on four cores.
 
 ## How it works
 The comparison becomes a set of floats (solver/float_set.stet). For each step, from the last to the first, solver/format.stet finds the real numbers at which rounding enters and leaves each range of the set, solver/operation.stet solves for the inputs that reach them, and solver/step.stet makes those the next set. solver/dyadic.stet does that arithmetic in 128-bit integers. solver/whole.stet solves the steps that round to a whole number, and solver/bounds.stet those that clamp. solver/readings.stet turns the last set into readings, and solves a stretch at a time if the sets grow too large.
 
-values.stet puts an answer's bit patterns in order of value, and decodes the ends. screening.stet compares 64 readings at a time with the ranges, or with the gaps between them if there are fewer of those.
+values.stet puts an answer's bit patterns in order of value, and decodes the ends. screening.stet compares 64 readings at a time with the ranges, or with the gaps between them if there are fewer of those. With many ranges or few readings, it does a binary search for each reading instead.
 
 The lemmas are in proofs/ and solver/proofs/. To read a file without its proofs, use `stet doc FILE --code`.

@@ -5,10 +5,15 @@ part proofs/screening
 import bitset { BitSet }
 import masks
 import ./numbers { Integer, Raw }
-import ./solver/ranges { Point, Range, covers, is_canonical, is_within }
+import ./solver/ranges { Point, Range, contains, covers, is_canonical, is_within }
 
 // Past about this many bands, a binary search for each reading beats a comparison with each band.
 const max_bands_to_scan = 128
+
+// Bands are quicker to search than ranges, but listing them takes time too. It takes about this
+// many readings to make up for the list itself, and one more for every few bands.
+const readings_to_repay_list = 8
+const bands_repaid_by_reading = 4
 
 // One core can't read memory as fast as it can screen it, so an array of this size is shared among
 // the cores. A smaller one is done before they could start.
@@ -271,6 +276,8 @@ inline fn Job.run<R: Raw>(self, ranges: [Range], raws: [R], edit words: [u64]) -
   } else if bands.size() == 2 {
     (low, high) = (bands.at(0), bands.at(1))
     @scan(verdicts, raws, not flips, code => (not low.has(code)) & (not high.has(code)), edit words)
+  } else if raws.size < readings_to_repay_list + bands.size() / bands_repaid_by_reading {
+    @search_ranges(verdicts, raws, ranges, edit words)
   } else {
     @scan_or_search(verdicts, raws, flips, bands.list(), edit words)
   }
@@ -291,6 +298,22 @@ inline fn load_nan_code<R: Raw>(payload: u32) {
   }
 
   if zeros != 0 { panic("a NaN has the bits of zero") }
+}
+
+// Asks about each reading as `has` does. This isn't inline, since inside a `simd` function these
+// searches don't overlap, and take up to four times as long.
+fn Job.search_ranges<R: Raw>(
+  self,
+  verdicts: Verdicts,
+  raws: [R],
+  ranges: [Range],
+  edit words: [u64],
+) -> Int {
+  proved require verdicts.size == raws.size, @has_room(verdicts, words), is_canonical(ranges)
+  proved require every at, raw in raws { verdicts[at] == covers(ranges, raw.code().as_point()) }
+  claim @is_done(verdicts, words, result)
+
+  @one_by_one(verdicts, raws, false, code => contains(ranges, code.as_point()), edit words)
 }
 
 inline fn Job.scan_or_search<R: Raw>(

@@ -62,6 +62,14 @@ test "screening carries on through a long array, by scanning and by searching" {
   expect_plain_screening(edit rng, pairs, size, code => i32(code))
 }
 
+test "a packet has the same answer on each side of the size at which the bands are listed" {
+  var rng = random.new(1)
+  pairs = each(3, 40, 600)
+  size = readings_to_repay_list + pairs / bands_repaid_by_reading + each(-2..=1)
+  expect_plain_screening(edit rng, pairs, size, code => i32(code))
+  expect_plain_screening(edit rng, pairs, size, code => F32.from_bits(u32(code)))
+}
+
 test "an array that's shared among the cores has the same answer" {
   var rng = random.new(1)
   size = min_shared_bytes / 8 + each(-1, 0, 1, 300)
