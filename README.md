@@ -83,8 +83,22 @@ Console.print("{halved.add(0.0).divide_into(1.0).passing(:greater(100.0))}")  //
 | `screen(raws)` | The positions of the readings that pass, as a `bitset.BitSet` |
 | `count(raws)` | How many of the readings pass |
 | `intersection(other)`, `union(other)`, `complement()` | The answer for tests that are combined by `and`, `or` and `not` |
+| `Passing<R>.union_of(answers)` | The union of a whole list of answers, which is empty if the list is |
 
 If R is a float, `ranges` are of its bit patterns, as `bits()` gives them. The F32s below 1.0 are then two ranges: `0..=0x3f7f_ffff`, and the negative ones, `0x8000_0000..=0xff80_0000`.
+
+Each `union` or `intersection` goes through all the ranges so far, so thousands of them in a row are slow. Put the answers in a list and call `union_of`, which joins 50,000 in about 0.01 seconds, in any order. To intersect a list, join its answers' complements, and take the complement of that.
+
+```stet
+import lab/preimage { Chain, Passing }
+
+fn main() {
+  shown = Chain<u32, F64>.new().divide(10.0).floor()
+  allowed: List<F64> = [4.0, 0.0, 2.0, 5.0]
+  answers = allowed.map(value => shown.passing(:equal(value)))
+  Console.print("{Passing<u32>.union_of(answers)}")  // [0..=9, 20..=29, 40..=59]
+}
+```
 
 ### Ranges as values
 `as_values()` gives the ranges from the lowest value to the highest. Each has a `low` and a `high`, which are both included, and are readings of type R that pass.
@@ -155,7 +169,7 @@ These are proved, for all twelve raw types:
 - An answer's ranges ascend, never overlap or touch, and hold only values of the raw type.
 - `has` is true exactly for the readings whose value, or a float's `bits()`, is in the ranges, and `is_empty` exactly when there are no ranges.
 - `screen` gives exactly the positions of the readings that `has` accepts, and `count` gives how many there are, for any array and any number of ranges, on one core or several.
-- `union`, `intersection` and `complement` have exactly the readings that are in either answer, in both, and not in the answer. That goes for their ranges too, down to each NaN's bit pattern.
+- `union`, `intersection` and `complement` have exactly the readings that are in either answer, in both, and not in the answer, and `union_of` has those that are in any answer of its list. That goes for their ranges too, down to each NaN's bit pattern.
 - The ranges from `as_values` hold exactly the readings that `has` accepts, apart from NaNs, and every end is one of them. They ascend and never overlap or touch, with -0 just below +0.
 - `has_nan` is true exactly when some NaN is in the answer. `failing_zero` is the zero that's left out if just one is, and otherwise none.
 - A filter that checks `low <= reading and reading <= high` agrees with `has`, except on NaNs and the failing zero. For F16 that's only tested.
@@ -174,7 +188,7 @@ The whole package is also tested without the model:
 - Chains of 24 to 48 folds with few stretches are solved within 32 MB, for every raw type, and so are those of up to 36 with rounding and bounds among the folds. No limit on time or memory is proved.
 - The proofs are about the source, so the scripts in test/ try built programs, with real vectors and several cores. They check four chains on all 2^32 readings, screen every raw type around the ends of up to 1,000 ranges, screen arrays of up to 50 million readings, and solve chains with tens of thousands of stretches.
 - slow/release.sh proves, releases and runs programs in projects of their own, among them the first example above, and one that uses every raw type, step and part of an answer. It takes some minutes, so run it by hand after changing a proof.
-- test/short_packets.sh checks that packets of 64 keep up with `has` against 131,072 ranges.
+- test/short_packets.sh checks that packets of 64 keep up with `has` against 131,072 ranges, and test/many_answers.sh that up to 100,000 answers are joined within 3 seconds.
 - slow/packet_speed.sh does that more closely, for many sizes of packet and numbers of ranges, and slow/cold_pages.sh checks that counting keeps up with screening, for every raw type. They compare times, so run them by hand on a quiet Linux machine.
 
 Proving it all from nothing takes about four minutes on four cores.

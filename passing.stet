@@ -105,6 +105,31 @@ pub fn Passing.union(self, other: Passing<R>) -> Passing<R> {
   Passing<R>.within(@ranges + other.ranges)
 }
 
+// The readings that pass any of the tests. For a long list, this is far quicker than one `union`
+// after another, each of which goes through all the ranges so far.
+pub fn Passing.union_of(answers: [Passing<R>]) -> Passing<R> {
+  claim never panics
+  claim terminates
+  claim every raw: R {
+    result.has(raw) == any answer in answers { answer.has(raw) }
+  }
+
+  claim every point: Point {
+    covers(result.ranges, point) == any answer in answers { covers(answer.ranges, point) }
+  }
+
+  var ranges = List<Range>()
+  for at, answer in answers {
+    invariant every point: Point {
+      covers(ranges, point) == any earlier in answers[..at] { covers(earlier.ranges, point) }
+    }
+
+    ranges.extend(answer.ranges)
+  }
+
+  Passing<R>.within(ranges)
+}
+
 // The readings that pass both tests, such as a lower limit and an upper one.
 pub fn Passing.intersection(self, other: Passing<R>) -> Passing<R> {
   claim never panics

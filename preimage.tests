@@ -236,6 +236,14 @@ test "a signaling NaN is ignored like any other" {
   expect fives.ranges.any(range => range.has(0x7f80_0001))
 }
 
+test "README's example that joins a list" {
+  shown = Chain<u32, F64>.new().divide(10.0).floor()
+  allowed: List<F64> = [4.0, 0.0, 2.0, 5.0]
+  answers = allowed.map(value => shown.passing(:equal(value)))
+  expect "{Passing<u32>.union_of(answers)}" == "[0..=9, 20..=29, 40..=59]"
+  expect Passing<u32>.union_of([]).is_empty()
+}
+
 test "README's example that rounds and clamps" {
   humidity = Chain<u16, F32>.new().multiply(125.0).divide(65536.0).subtract(6.0)
   shown = humidity.round().clamp(0.0, 100.0)

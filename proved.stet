@@ -15,6 +15,7 @@ fn is_split<R: Raw>(ranges: [Range], raw: R) -> Bool {
   passes = Passing<R>.within(ranges)
   rest = passes.complement()
   passes.union(rest).has(raw)
+    and Passing<R>.union_of([passes, rest]).has(raw)
     and not passes.intersection(rest).has(raw)
     and not (passes.is_empty() and rest.is_empty())
     and passes.screen([raw]).has(0) != rest.screen([raw]).has(0)

@@ -5,11 +5,7 @@ import random
 import tasks
 
 fn joined(answers: [Passing<u32>]) -> Passing<u32> {
-  tasks.isolated(limits: tasks.Limits { cpu: :total(3s) }, () => {
-    var all = answers[0]
-    for answer in answers[1..] { all = all.union(answer) }
-    all
-  })
+  tasks.isolated(limits: tasks.Limits { cpu: :total(3s) }, () => Passing<u32>.union_of(answers))
 }
 
 fn check_each_order(name: Str, take answers: List<Passing<u32>>, expected: [Range]) {

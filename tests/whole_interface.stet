@@ -33,6 +33,7 @@ fn check_answer<R: Raw>(all: Passing<R>, raw: R) {
   nothing = all.complement()
   values = all.as_values()
   is_right = all.union(nothing) == all
+    and Passing<R>.union_of([nothing, all]) == all
     and all.intersection(nothing).ranges.is_empty()
     and all.has(raw)
     and all.screen([raw]).has(0)
