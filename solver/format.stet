@@ -83,12 +83,15 @@ pub inline fn Format.floor(self, number: Dyadic) -> Floor {
   if not number.is_positive() { return Floor { count: 0, is_exact: true } }
   top = number.top_exponent()
   if top > @bias() {
+    // The number is at least infinity's size.
     proof scale.weight_grows(1 << (@exponent_bits - 1), top)
     return Floor { count: @infinity() - 1, is_exact: false }
   }
 
   // A normal float's leading bit carries into the exponent field, which makes that field right.
   unit = max(top - @fraction_bits, @subnormal_unit())
+
+  // Without this step, the proof takes a long search, which each user's release would repeat.
   prove @subnormal_unit() == ieee.subnormal_unit(self) and -1074 <= unit <= 1023
   proof fits_the_significand(self, number.value(), top, unit)
   steps = number.floor(unit)

@@ -90,7 +90,6 @@ proof fn widens(significand: Int, width: Int, bits: Int) {
 
   if significand != 0 {
     shifts_to_width(size, width, bits)
-    prove max(wide, -wide) == size * (1 << (bits - width))
     prove 1 << bits <= 1 << long_bits
   }
 }

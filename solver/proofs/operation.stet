@@ -93,6 +93,7 @@ pub proof fn keeps_zeros(line: Operation, is_rising: Bool) {
   claim of_minus is :zero(_), of_plus is :zero(_)
   claim of_minus == :zero(is_rising) or of_plus == :zero(not is_rising)
 
+  // The line meets 0 at 0, so its offset is a zero.
   if line is :mul_add(_, offset) {
     kind_of(offset)
     prove value_of(offset).units() == 0

@@ -191,6 +191,7 @@ proof fn root_splits_line(step: Step, is_rising: Bool, output: Format, rank: Int
         }
     }
   } by {
+    // An infinity stays one, and any other input is compared with the root.
     if ieee.magnitude(input) == highest_rank(step.input) {
       line_keeps_infinities(step, is_rising, input)
     } else {
@@ -226,11 +227,11 @@ proof fn root_splits_finite(
     == is_past(size, root, tie_crosses(rank, is_rising))
   claim scale.have_same_sign(size, if ieee.magnitude(input) == 0 { 0 } else { input })
 
-  unfold step.applied(input)
   ieee.midpoint_splits(output, rank, 0)
-  ieee.sizes_are_in_order(step.input, 0, ieee.magnitude(input))
   compares_with_root(step, :positive, target, root, input)
   overshoot_decides(step.operation, :positive, target, size)
+
+  // The model keeps the zeros apart from the other numbers.
   if ieee.magnitude(input) != 0 {
     prove step.applied(input) == step.operation.applied(:number(size))
   } else {
@@ -268,12 +269,13 @@ proof fn zeros_give_zeros(step: Step, is_rising: Bool, output: Format) {
   claim step.applied(-1) is :zero(_), step.applied(0) is :zero(_)
   claim step.applied(-1) == :zero(is_rising) or step.applied(0) == :zero(not is_rising)
 
+  // A zero's size is 0.
   ieee.sizes_at_the_ends(step.input)
+
+  // So is the midpoint between the two zeros.
   ieee.midpoint_splits(output, 0, 0)
   compares_with_root(step, :positive, 0, 0, 0)
   operation.keeps_zeros(step.operation, is_rising)
-  unfold step.applied(-1)
-  unfold step.applied(0)
 }
 
 proof fn root_splits_magnitudes(step: Step, sign: Sign, output: Format, rank: Int, root: Int) {

@@ -34,8 +34,6 @@ proof fn stays_on_its_side(rounding: Rounding, significand: Int, exponent: Int, 
     ieee.whole_numbers_stay(rounding, significand * (1 << exponent))
   } else {
     scale.weight_grows(exponent, -1)
-    scale.weight_ratio(-1, 0)
-    scale.weight_ratio(0, whole_exponent)
 
     // Such a float is less than half the target's size, and moves by less than 1.
     ieee.whole_number_is_near(rounding, units)
