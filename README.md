@@ -24,7 +24,7 @@ fn main() {
 }
 ```
 
-Your `stet prove` and `stet release` prove a part of the package again. So a first release takes about 40 seconds on four cores, or about two minutes if your program uses all twelve raw types. Later ones reuse those proofs.
+Your `stet prove` and `stet release` prove a part of the package again. So a first release takes 15 to 40 seconds on four cores, or about two minutes if your program uses all twelve raw types. Later ones reuse those proofs.
 
 demo/main.stet is another program to start from. Build it with `stet build demo/main.stet -o tmp/demo`, and run `tmp/demo`.
 
@@ -191,7 +191,7 @@ The whole package is also tested without the model:
 - test/short_packets.sh checks that packets of 64 keep up with `has` against 131,072 ranges, and test/many_answers.sh that up to 100,000 answers are joined within 3 seconds.
 - slow/packet_speed.sh does that more closely, for many sizes of packet and numbers of ranges, and slow/cold_pages.sh checks that counting keeps up with screening, for every raw type. They compare times, so run them by hand on a quiet Linux machine.
 
-Proving it all from nothing takes about four minutes on four cores.
+Proving it all from nothing takes about seven minutes on four cores.
 
 ## How it works
 The comparison becomes a set of floats (solver/float_set.stet). For each step, from the last to the first, solver/format.stet finds the real numbers at which rounding enters and leaves each range of the set, solver/operation.stet solves for the inputs that reach them, and solver/step.stet makes those the next set. solver/dyadic.stet does that arithmetic in 128-bit integers. solver/whole.stet solves the steps that round to a whole number, and solver/bounds.stet those that clamp. solver/readings.stet turns the last set into readings, and solves a stretch at a time if the sets grow too large.

@@ -1,5 +1,7 @@
 # Reviews
 
+The bug and the questions below have since been fixed or answered. README.md and NOTES.md say what holds today.
+
 ## 2027-01-08, of c82c3c2, with Stet 20270105-b000e3838
 I found one bug, and no wrong answer.
 
