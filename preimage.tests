@@ -250,3 +250,30 @@ test "README's example that rounds and clamps" {
   expect "{shown.passing(:equal(100.0)).ranges}" == "[55313..=65535]"
   expect "{shown.passing(:equal(50.0)).ranges}" == "[29098..=29622]"
 }
+
+test "converting by way of F32 rounds twice" {
+  limit = Test.greater(BF16.from_f32(16_777_216.0))
+  expect "{Chain<u32, BF16>.new().passing(limit)}" == "[16842753..=4294967295]"
+  expect "{Chain<u32, F32>.new().to_bf16().passing(limit)}" == "[16842754..=4294967295]"
+}
+
+test "a product of F16s overflows" {
+  quadrupled = Chain<i16, F16>.new().multiply(F16.from_f32(4.0))
+  expect "{quadrupled.passing(:equal(F16.from_f32(infinity)))}" == "[16380..=32767]"
+}
+
+test "a list is intersected by joining its complements" {
+  chain = Chain<u8, F32>.new()
+  tests: List<Test<F32>> = [:at_least(10.0), :less(200.0), :not_equal(50.0)]
+  complements = tests.map(test => chain.passing(test).complement())
+  expect "{Passing<u8>.union_of(complements).complement()}" == "[10..=49, 51..=199]"
+  expect "{Passing<u8>.union_of([]).complement()}" == "[0..=255]"
+}
+
+test "screening tells the zeros apart, and puts a NaN in the complement" {
+  large = Chain<F32, F32>.new().divide_into(1.0).passing(:at_least(2.0))
+  readings: List<F32> = [F32.nan(), -0.0, 0.0, 0.5, infinity]
+  expect large.screen(readings).list() == [2, 3]
+  expect large.complement().screen(readings).list() == [0, 1, 4]
+  expect large.screen([]).list() == [] and large.count([]) == 0
+}

@@ -1,7 +1,7 @@
 // Reads answers as ranges of values, as a user of the package would.
 
 import half { BF16, F16 }
-import preimage { Chain, Passing, Raw, ValueRange, Values }
+import preimage { Chain, Passing, Raw, Test, ValueRange, Values }
 import random
 
 const infinity = F32.infinity()
@@ -31,6 +31,20 @@ test "an end is the reading that passes, and not the one on paper" {
   expect ends(fever) == [(38.000008, infinity)]
   near = Chain<F64, F64>.new().multiply(0.1).abs().passing(:at_most(0.3))
   expect ends(near) == [(-2.9999999999999996, 2.9999999999999996)]
+}
+
+test "a limit has the type of the chain's last value" {
+  chain = Chain<F32, F32>.new()
+  expect "{chain.passing(:greater(0.1)).as_values()}" == "[0.10000000894069672..=Infinity]"
+  expect "{chain.to_f64().passing(:greater(0.1)).as_values()}" == "[0.10000000149011612..=Infinity]"
+}
+
+test "a list of answers is joined with its NaNs" {
+  tests: List<Test<F32>> = [:greater(1.0), :is_nan, :less(-1.0)]
+  outside = Passing<F32>.union_of(tests.map(test => Chain<F32, F32>.new().passing(test)))
+  expect "{outside.as_values()}"
+    == "[-Infinity..=-1.0000001192092896, 1.0000001192092896..=Infinity] and NaN"
+  expect "{outside.complement().as_values()}" == "[-1..=1]"
 }
 
 test "the ends have the raw type, and not the chain's" {
