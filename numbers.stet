@@ -3,7 +3,7 @@
 import half { BF16, F16 }
 import ./solver/format { Format }
 import ./solver/ieee
-import ./solver/ranges { Point, Range, highest_point }
+import ./solver/ranges as sets { Point, Range, highest_point, is_canonical, is_within }
 
 // A type that a chain's steps can round to.
 pub trait IeeeFloat: Plain {
@@ -55,6 +55,11 @@ pub trait Raw: Plain + Shown {
 
   // A float's value, which an F64 holds exactly. It's none for an integer.
   widened(self) -> F64? uses nothing { none }
+}
+
+// The ranges are in order, and hold only codes of R, as an answer's do.
+pub spec fn are_codes<R: Raw>(ranges: [Range]) -> Bool {
+  is_canonical(ranges) and is_within(ranges, R.Code.values.first, R.Code.values.last)
 }
 
 u8 is Raw {

@@ -4,8 +4,8 @@ part proofs/screening
 
 import bitset { BitSet }
 import masks
-import ./numbers { Integer, Raw }
-import ./solver/ranges { Point, Range, contains, covers, is_canonical, is_within }
+import ./numbers { Integer, Raw, are_codes }
+import ./solver/ranges { Point, Range, contains, covers, is_canonical }
 
 // Past about this many bands, a binary search for each reading beats a comparison with each band.
 const max_bands_to_scan = 128
@@ -38,10 +38,6 @@ spec fn is_word(word: u64, verdicts: [Bool], start: Int) -> Bool {
   every k in 0..64 {
     has_bit(word, k) == (0 <= start + k < verdicts.size and verdicts[start + k])
   }
-}
-
-spec fn are_codes<R: Raw>(ranges: [Range]) -> Bool {
-  is_canonical(ranges) and is_within(ranges, R.Code.values.first, R.Code.values.last)
 }
 
 // A range at the width of the codes that it's compared with.

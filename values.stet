@@ -1,9 +1,9 @@
 // An answer's ranges, with ends of the raw type in place of codes.
 
-import ./numbers { Integer, Raw }
+import ./numbers { Integer, Raw, are_codes }
 import ./solver/float_set { FloatSet }
 import ./solver/ieee
-import ./solver/ranges as sets { Point, Range, covers, is_canonical, is_within }
+import ./solver/ranges as sets { Point, Range, covers }
 
 // The readings from low to high, including both. Here -0 is just below +0, and no end is a NaN.
 pub data ValueRange<R: Raw> { low: R, high: R }
@@ -59,9 +59,12 @@ internal spec fn Values.is_in_order(self) -> Bool {
 }
 
 internal fn Values.of_codes(codes: [Range]) -> Values<R> {
+  // A float's codes are all bit patterns of its format. That's so of the four float types, but
+  // `Raw` doesn't promise it, so without this line a user's generic code couldn't be proved. It
+  // only names constants, and so costs nothing at run time.
   require R.float_format is not some(format)
     or (R.Code.values.first == 0 and R.Code.values.last / 2 < format.sign_bit())
-  proved require is_canonical(codes), is_within(codes, R.Code.values.first, R.Code.values.last)
+  proved require are_codes<R>(codes)
 
   format = R.float_format else return Values {
     ranges: codes.map(range => decoded<R>(range)),
