@@ -2,6 +2,7 @@
 
 import ./numbers { Integer, Raw, are_codes }
 import ./solver/float_set { FloatSet }
+import ./solver/format { minus_zero_rank, plus_zero_rank }
 import ./solver/ieee
 import ./solver/ranges as sets { Point, Range, covers }
 
@@ -73,9 +74,11 @@ internal fn Values.of_codes(codes: [Range]) -> Values<R> {
   }
 
   floats = FloatSet.of_bit_patterns(format, codes)
-  failing_zero = match (sets.contains(floats.ranks, -1), sets.contains(floats.ranks, 0)) {
-    (false, true) => some(at_rank<R>(-1))
-    (true, false) => some(at_rank<R>(0))
+  has_minus_zero = sets.contains(floats.ranks, minus_zero_rank)
+  has_plus_zero = sets.contains(floats.ranks, plus_zero_rank)
+  failing_zero = match (has_minus_zero, has_plus_zero) {
+    (false, true) => some(at_rank<R>(minus_zero_rank))
+    (true, false) => some(at_rank<R>(plus_zero_rank))
     else => none
   }
 
@@ -105,12 +108,7 @@ fn at_rank<R: Raw>(rank: Point) -> R {
   proved require has_rank<R>(rank)
   claim rank_of(result) == rank
 
-  code = if R.float_format is some(format) and rank < 0 {
-    format.sign_bit() - 1 - rank
-  } else {
-    rank
-  }
-
+  code = if R.float_format is some(format) { format.bits_of_rank(Int(rank)) } else { rank }
   R.from_code(R.Code.from_point(code))
 }
 

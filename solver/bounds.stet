@@ -6,7 +6,7 @@
 part proofs/bounds
 
 import ./float_set { FloatSet }
-import ./format { Format }
+import ./format { Format, minus_zero_rank, plus_zero_rank }
 import ./ieee { Value, highest_rank, value_of }
 import ./ranges { Range, clipped, merged, push_unless_empty }
 
@@ -78,12 +78,12 @@ fn Bound.max(format: Format, rank: Int?) -> Bound {
 
 // These two go by the ordinary comparisons, so a zero keeps both zeros, and a NaN every number.
 fn Bound.upper(format: Format, rank: Int?, keeps_nan: Bool) -> Bound {
-  last = if rank == -1 { 0 } else { rank else format.infinity() }
+  last = if rank == minus_zero_rank { plus_zero_rank } else { rank else format.infinity() }
   Bound { format, rank, first: format.lowest_rank(), last, keeps_nan }
 }
 
 fn Bound.lower(format: Format, rank: Int?, keeps_nan: Bool) -> Bound {
-  first = if rank == 0 { -1 } else { rank else format.lowest_rank() }
+  first = if rank == plus_zero_rank { minus_zero_rank } else { rank else format.lowest_rank() }
   Bound { format, rank, first, last: format.infinity(), keeps_nan }
 }
 

@@ -2,7 +2,7 @@
 // values behind a set, which is where it ends.
 
 import ./dyadic { Dyadic }
-import ./format { Format, mirrored }
+import ./format { Format, minus_zero_rank, plus_zero_rank }
 import ./ieee { Relation, Unrounded, highest_rank, reaches, value_of }
 import ./ranges {
   Point, Range, covers, highest_point, is_canonical, is_within, lowest_point, merged,
@@ -77,7 +77,8 @@ pub fn FloatSet.negatives(format: Format) -> FloatSet {
     if ieee.is_float(format, float) { result.includes(float) == ((float else 0) < 0) }
   }
 
-  FloatSet { format, ranks: [Range { first: format.lowest_rank(), last: -1 }], has_nan: false }
+  negatives = Range { first: format.lowest_rank(), last: minus_zero_rank }
+  FloatSet { format, ranks: [negatives], has_nan: false }
 }
 
 pub inline fn FloatSet.into_ranks(take self) -> List<Range> { take @ranks }
@@ -112,7 +113,8 @@ pub fn FloatSet.compared(format: Format, limit: F64, accepted: Relations) -> Flo
   proof ieee.kind_of(limit)
   var ranks = List<Range>()
   if format.rank(limit) is some(rank) {
-    (first, last) = if limit == 0.0 { (-1, 0) } else { (rank, rank) }  // The two zeros are equal.
+    // The two zeros are equal.
+    (first, last) = if limit == 0.0 { (minus_zero_rank, plus_zero_rank) } else { (rank, rank) }
     if accepted.less {
       push_unless_empty(edit ranks, format.lowest_rank(), first - 1)
     }
@@ -163,14 +165,25 @@ pub fn FloatSet.bit_patterns(self) -> List<Range> {
     }
 
     (first, last) = (Int(range.first), Int(range.last))
-    push_unless_empty(edit patterns, max(first, 0), last)
-    push_unless_empty(edit patterns, sign + max(mirrored(last), 0), sign + mirrored(first))
+    if last >= plus_zero_rank {
+      patterns.push(Range {
+        first: @format.bits_of_rank(max(first, plus_zero_rank)),
+        last: @format.bits_of_rank(last),
+      })
+    }
+
+    if first <= minus_zero_rank {
+      patterns.push(Range {
+        first: @format.bits_of_rank(min(last, minus_zero_rank)),
+        last: @format.bits_of_rank(first),
+      })
+    }
   }
 
   if @has_nan {
-    first_nan = @format.infinity() + 1
-    patterns.push(Range { first: first_nan, last: sign - 1 })
-    patterns.push(Range { first: sign + first_nan, last: 2 * sign - 1 })
+    (plus_infinity, minus_infinity) = infinity_patterns(@format)
+    patterns.push(Range { first: plus_infinity + 1, last: sign - 1 })
+    patterns.push(Range { first: minus_infinity + 1, last: 2 * sign - 1 })
   }
 
   patterns
@@ -192,7 +205,9 @@ pub fn FloatSet.of_bit_patterns(format: Format, patterns: [Range]) -> FloatSet {
     covers(patterns, bits) and ieee.from_bits(format, bits) is none
   }
 
-  (sign, infinity): (i128, i128) = (format.sign_bit(), format.infinity())
+  spec infinity = highest_rank(format)
+  sign: i128 = format.sign_bit()
+  (plus_infinity, minus_infinity) = infinity_patterns(format)
   var ranks = List<Range>()
   for at, range in patterns {
     invariant every rank: Point {
@@ -201,17 +216,23 @@ pub fn FloatSet.of_bit_patterns(format: Format, patterns: [Range]) -> FloatSet {
           and covers(patterns[..at], if rank < 0 { sign - 1 - rank } else { rank }))
     }
 
-    push_unless_empty(edit ranks, max(range.first, 0), min(range.last, infinity))
-    push_unless_empty(
-      edit ranks,
-      max(sign - 1 - range.last, -1 - infinity),
-      min(sign - 1 - range.first, -1),
-    )
+    if range.first <= plus_infinity {
+      ranks.push(Range {
+        first: format.rank_of_bits(range.first),
+        last: format.rank_of_bits(min(range.last, plus_infinity)),
+      })
+    }
+
+    if range.last >= sign and range.first <= minus_infinity {
+      ranks.push(Range {
+        first: format.rank_of_bits(min(range.last, minus_infinity)),
+        last: format.rank_of_bits(max(range.first, sign)),
+      })
+    }
   }
 
-  // The NaNs of each sign come after its infinity.
   has_nan = patterns.any(
-    range => range.last > sign + infinity or (range.first < sign and range.last > infinity)
+    range => range.last > minus_infinity or (range.first < sign and range.last > plus_infinity)
   )
   prove every range in patterns {
     covers(patterns, range.last)
@@ -221,6 +242,11 @@ pub fn FloatSet.of_bit_patterns(format: Format, patterns: [Range]) -> FloatSet {
   joined = merged(ranks)
   proof ranges.within_by_points(joined, -1 - infinity, infinity)
   FloatSet { format, ranks: joined, has_nan }
+}
+
+// The patterns of plus and minus infinity. The NaNs of each sign come after its infinity.
+inline fn infinity_patterns(format: Format) -> (Point, Point) {
+  (format.bits_of_rank(format.infinity()), format.bits_of_rank(format.lowest_rank()))
 }
 
 // The integers that round to the set's floats.

@@ -8,6 +8,7 @@ part proofs/format
 
 import ./dyadic { Dyadic, Floor }
 import ./ieee { highest_rank, is_rank, value_of }
+import ./ranges { Point }
 import ./scale { have_same_sign, is_past, weight }
 
 pub table Format | exponent_bits: Int | fraction_bits: Int {
@@ -19,6 +20,9 @@ pub table Format | exponent_bits: Int | fraction_bits: Int {
 
 // The real number at which rounding switches from one float to the next.
 pub data Boundary { value: Dyadic, tie_rounds_up: Bool }
+
+pub const minus_zero_rank = -1
+pub const plus_zero_rank = 0
 
 // The rank of the float with the other sign.
 pub fn mirrored(rank: Int) -> Int { -1 - rank }
@@ -33,6 +37,20 @@ pub fn Format.infinity(self) -> Int {
 }
 
 pub fn Format.lowest_rank(self) -> Int { mirrored(@infinity()) }
+
+// The bit pattern of the float with this rank. The negative floats' patterns come after the
+// positive ones', and rise as their ranks fall.
+pub fn Format.bits_of_rank(self, rank: Int) -> Point {
+  if rank < 0 { i128(@sign_bit()) + mirrored(rank) } else { rank }
+}
+
+// The rank of the float with this bit pattern, which mustn't be a NaN's.
+pub fn Format.rank_of_bits(self, bits: Point) -> Int {
+  proved require 0 <= bits < 2 * @sign_bit()
+
+  sign = @sign_bit()
+  if bits < sign { Int(bits) } else { mirrored(Int(bits - sign)) }
+}
 
 // The rank of a number that this format can hold, or none for a NaN.
 pub fn Format.rank(self, value: F64) -> Int? {
@@ -116,7 +134,7 @@ pub inline fn Format.first_rank_past(self, number: Dyadic, or_equal: Bool) -> In
     return -Int(@floor(number.negated()).first_past(not or_equal))
   }
 
-  if or_equal { -1 } else { 1 }
+  if or_equal { minus_zero_rank } else { plus_zero_rank + 1 }
 }
 
 // Where the numbers that round to this rank begin. A tie goes to the even magnitude. That one rule
@@ -127,7 +145,7 @@ pub fn Format.boundary_below(self, rank: Int) -> Boundary {
   claim result.tie_rounds_up == (ieee.magnitude(rank) % 2 == 0)
   claim have_same_sign(result.value.significand, rank), rank != 0 or result.value == dyadic.zero
 
-  if rank == 0 { return Boundary { value: dyadic.zero, tie_rounds_up: true } }
+  if rank == plus_zero_rank { return Boundary { value: dyadic.zero, tie_rounds_up: true } }
   if rank > 0 {
     return Boundary { value: @midpoint_after(rank - 1), tie_rounds_up: rank % 2 == 0 }
   }

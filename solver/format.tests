@@ -31,6 +31,16 @@ test "ranks are in the same order as the floats" (value: F64) {
   expect Format.f64.rank(value) == expected
 }
 
+test "a float's rank gives its bits, and its bits give its rank" (value: F64) {
+  for float in [value, 0.0, -0.0, F64.infinity(), -F64.infinity()] {
+    rank = Format.f64.rank(float) else continue
+    expect Format.f64.bits_of_rank(rank) == float.bits()
+    expect Format.f64.rank_of_bits(float.bits()) == rank
+  }
+}
+
+expect Format.f32.rank(-0.0) == minus_zero_rank and Format.f32.rank(0.0) == plus_zero_rank
+
 test "a number beyond either end of a format is rounded down to that end" {
   expect Format.f16.floor(exact(1e300)) == Floor { count: 0x7bff, is_exact: false }
   expect Format.f16.floor(exact(65504.0)) == Floor { count: 0x7bff, is_exact: true }

@@ -12,7 +12,7 @@ part proofs/step
 
 import ./dyadic { Dyadic }
 import ./float_set { FloatSet, are_ranks, lands_in, lands_in_any }
-import ./format { Format, mirrored }
+import ./format { Format, minus_zero_rank, mirrored, plus_zero_rank }
 import ./ieee { Unrounded, highest_rank, is_rank, reaches, value_of }
 import ./operation { Operation, Sign, Slope, flat_gives_one_result, overshoot_decides }
 import ./ranges { Point, Range, covers, is_canonical, merged, push_unless_empty }
@@ -189,13 +189,13 @@ inline fn Step.line_crossing(self, is_rising: Bool, output: Format, rank: Int) -
   boundary = output.boundary_below(rank)
   if @operation is :to_whole(rounding) {
     proof stairs_reach(self, rounding, output, rank)
-    if rank == 0 { return 0 }  // The result has the input's sign.
+    if rank == plus_zero_rank { return plus_zero_rank }  // The result has the input's sign.
     return whole.first_rank_past(rounding, @input, boundary.value, boundary.tie_rounds_up)
   }
 
   root = @operation.solve(:positive, boundary.value) else never  // A line meets every target.
   proof root_splits_line(self, is_rising, output, rank, root.value())
-  if rank != 0 or root.significand != 0 {
+  if rank != plus_zero_rank or root.significand != 0 {
     return @input.first_rank_past(root, or_equal: boundary.tie_rounds_up == is_rising)
   }
 
@@ -203,11 +203,11 @@ inline fn Step.line_crossing(self, is_rising: Bool, output: Format, rank: Int) -
   // side of it.
   proof zeros_give_zeros(self, is_rising, output)
   if @gives_plus_zero(-0.0) == is_rising {
-    -1
+    minus_zero_rank
   } else if @gives_plus_zero(0.0) == is_rising {
-    0
+    plus_zero_rank
   } else {
-    1
+    plus_zero_rank + 1
   }
 }
 
