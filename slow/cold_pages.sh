@@ -2,7 +2,7 @@
 set -e
 
 # Runs tests/counting_speed.stet while Linux keeps marking its pages as not accessed, as it may do to
-# any program. That brings out the slowdown that screening.stet's `load_nan_code` prevents. This
+# any program. That brings out the slowdown that screening/nan_code.stet prevents. This
 # compares times, so it needs a quiet machine, and isn't part of the gate.
 stet build tests/counting_speed.stet -o tmp/counting_speed
 tmp/counting_speed &
