@@ -2,7 +2,7 @@ import bitset { BitSet }
 import half { BF16, F16 }
 import random { Rng }
 import ./passing as answers { Passing }
-import ./screening/job { bands_repaid_by_reading, max_bands_to_scan, readings_to_repay_list }
+import ./screening/method { bands_repaid_by_reading, max_bands_to_scan, readings_to_repay_list }
 
 // Screens readings that crowd around the ends of random ranges, and compares with a plain search.
 fn expect_plain_screening<R: Raw>(edit rng: Rng, pairs: Size, size: Size, decode: fn(i128) -> R) {

@@ -25,6 +25,13 @@ pub inline fn Band.has(self, code: Code) -> Bool {
   code.is_between(@first, @last)
 }
 
+// AVX-512 gets the `and` of two comparisons for nothing, and compiles their `or` as this and then a
+// negation, which takes up to a seventh longer. So two bands are tested this way round, and the
+// caller undoes it in the flip that it makes anyway.
+pub inline fn is_in_neither<Code: Integer>(low: Band<Code>, high: Band<Code>, code: Code) -> Bool {
+  (not low.has(code)) & (not high.has(code))
+}
+
 // The bands that readings are compared with. They're the ranges, or else the gaps between them if
 // the ranges reach both ends of the codes. So the integers outside two limits take one band, and
 // the floats take two.

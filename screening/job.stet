@@ -4,18 +4,11 @@ part proofs/job
 
 import ../numbers { Integer, Raw, are_codes }
 import ../solver/ranges { Range, contains, covers, is_canonical }
-import ./bands { Band, Bands, any_covers, ascend, search }
+import ./bands { Bands, is_in_neither, search }
+import ./method { Method }
 import ./nan_code { load_nan_code }
-import ./vectors { mask, mask_of_many }
+import ./vectors { mask_of_many, mask_of_neither, mask_of_one }
 import ./verdicts { Verdicts, count_before, count_of_word, is_word, verdicts_of }
-
-// Past about this many bands, a binary search for each reading beats a comparison with each band.
-pub const max_bands_to_scan = 128
-
-// Bands are quicker to search than ranges, but listing them takes time too. It takes about this
-// many readings to make up for the list itself, and one more for every few bands.
-pub const readings_to_repay_list = 8
-pub const bands_repaid_by_reading = 4
 
 // Memory supplies a core faster if it reads from several places at once, and asks ahead in each.
 const streams = 4
@@ -50,12 +43,12 @@ inline fn Job.visit(self, verdicts: Verdicts, at: Size, word: u64, edit words: [
   0
 }
 
-// One or two bands stay in registers.
+// Returns the count, or 0 if the job is to mark the words.
 pub inline fn Job.run<R: Raw>(self, ranges: [Range], raws: [R], edit words: [u64]) -> Int {
   proved require are_codes<R>(ranges), @has_room(verdicts_of(ranges, raws), words)
   claim @is_done(verdicts_of(ranges, raws), words, result)
 
-  nan_code.load_nan_code<R>(payload: u32.wrap(raws.size))
+  load_nan_code<R>(payload: u32.wrap(raws.size))
   verdicts: Verdicts = proof_only(verdicts_of(ranges, raws))
   bands = Bands<R>.of(ranges)
   flips = bands.are_gaps
@@ -63,16 +56,32 @@ pub inline fn Job.run<R: Raw>(self, ranges: [Range], raws: [R], edit words: [u64
     verdicts[at] == (bands.covers(raw.code().as_point()) != flips)
   }
 
-  if bands.size() == 1 {
-    band = bands.at(0)
-    @scan(verdicts, raws, flips, code => band.has(code), edit words)
-  } else if bands.size() == 2 {
-    (low, high) = (bands.at(0), bands.at(1))
-    @scan(verdicts, raws, not flips, code => (not low.has(code)) & (not high.has(code)), edit words)
-  } else if raws.size < readings_to_repay_list + bands.size() / bands_repaid_by_reading {
-    @search_ranges(verdicts, raws, ranges, edit words)
-  } else {
-    @scan_or_search(verdicts, raws, flips, bands.list(), edit words)
+  match Method.choose(bands.size(), raws.size) {
+    :one_band_by_reading => {
+      band = bands.at(0)
+      @by_reading(verdicts, raws, flips, code => band.has(code), edit words)
+    }
+    :one_band_by_group => {
+      band = bands.at(0)
+      @by_group(verdicts, raws, flips, group => mask_of_one(group, band), edit words)
+    }
+    :two_bands_by_reading => {
+      (low, high) = (bands.at(0), bands.at(1))
+      @by_reading(verdicts, raws, not flips, code => is_in_neither(low, high, code), edit words)
+    }
+    :two_bands_by_group => {
+      (low, high) = (bands.at(0), bands.at(1))
+      @by_group(verdicts, raws, not flips, group => mask_of_neither(group, low, high), edit words)
+    }
+    :listed_bands_by_group => {
+      listed = bands.list()
+      @by_group(verdicts, raws, flips, group => mask_of_many(group, listed), edit words)
+    }
+    :search_listed_bands => {
+      listed = bands.list()
+      @by_reading(verdicts, raws, flips, code => search(listed, code), edit words)
+    }
+    :search_ranges => @search_ranges(verdicts, raws, ranges, edit words)
   }
 }
 
@@ -89,51 +98,10 @@ fn Job.search_ranges<R: Raw>(
   proved require every at, raw in raws { verdicts[at] == covers(ranges, raw.code().as_point()) }
   claim @is_done(verdicts, words, result)
 
-  @one_by_one(verdicts, raws, false, code => contains(ranges, code.as_point()), edit words)
+  @by_reading(verdicts, raws, false, code => contains(ranges, code.as_point()), edit words)
 }
 
-inline fn Job.scan_or_search<R: Raw>(
-  self,
-  verdicts: Verdicts,
-  raws: [R],
-  flips: Bool,
-  bands: [Band<R.Code>],
-  edit words: [u64],
-) -> Int {
-  proved require verdicts.size == raws.size, @has_room(verdicts, words), ascend(bands)
-  proved require every at, raw in raws {
-    verdicts[at] == (any_covers(bands, raw.code().as_point()) != flips)
-  }
-
-  claim @is_done(verdicts, words, result)
-
-  if raws.size < 64 or bands.size > max_bands_to_scan {
-    @one_by_one(verdicts, raws, flips, code => search(bands, code), edit words)
-  } else {
-    @in_groups(verdicts, raws, flips, group => mask_of_many(group, bands), edit words)
-  }
-}
-
-inline fn Job.scan<R: Raw>(
-  self,
-  verdicts: Verdicts,
-  raws: [R],
-  flips: Bool,
-  test: fn(R.Code) -> Bool,
-  edit words: [u64],
-) -> Int {
-  proved require verdicts.size == raws.size, @has_room(verdicts, words)
-  proved require every at, raw in raws { verdicts[at] == (test(raw.code()) != flips) }
-  claim @is_done(verdicts, words, result)
-
-  if raws.size < 64 {
-    @one_by_one(verdicts, raws, flips, test, edit words)
-  } else {
-    @in_groups(verdicts, raws, flips, group => mask(group, test), edit words)
-  }
-}
-
-inline fn Job.one_by_one<R: Raw>(
+inline fn Job.by_reading<R: Raw>(
   self,
   verdicts: Verdicts,
   raws: [R],
@@ -160,7 +128,7 @@ inline fn Job.one_by_one<R: Raw>(
   total
 }
 
-inline fn Job.in_groups<R: Raw>(
+inline fn Job.by_group<R: Raw>(
   self,
   verdicts: Verdicts,
   raws: [R],

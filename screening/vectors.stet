@@ -2,11 +2,11 @@
 
 import masks
 import ../numbers { Integer, Raw }
-import ./bands { Band, any_covers }
+import ./bands { Band, any_covers, is_in_neither }
 
 // Masks of 128 bytes of readings compile to the fastest code, and wider ones take up to twice as
 // long.
-pub inline fn mask<R: Raw>(group: [R], test: fn(R.Code) -> Bool) -> u64 {
+inline fn mask<R: Raw>(group: [R], test: fn(R.Code) -> Bool) -> u64 {
   require group.size == 64
   claim every k in 0..64 { has_bit(result, k) == test(group[k].code()) }
 
@@ -24,6 +24,14 @@ pub inline fn mask<R: Raw>(group: [R], test: fn(R.Code) -> Bool) -> u64 {
   (u64(fourth) << 48) | (u64(third) << 32) | (u64(second) << 16) | first
 }
 
+pub inline fn mask_of_one<R: Raw>(group: [R], band: Band<R.Code>) -> u64 {
+  mask(group, code => band.has(code))
+}
+
+pub inline fn mask_of_neither<R: Raw>(group: [R], low: Band<R.Code>, high: Band<R.Code>) -> u64 {
+  mask(group, code => is_in_neither(low, high, code))
+}
+
 pub inline fn mask_of_many<R: Raw>(group: [R], bands: [Band<R.Code>]) -> u64 {
   require group.size == 64
   claim every k in 0..64 {
@@ -31,6 +39,6 @@ pub inline fn mask_of_many<R: Raw>(group: [R], bands: [Band<R.Code>]) -> u64 {
   }
 
   var word: u64 = 0
-  for band in bands { word |= mask(group, code => band.has(code)) }
+  for band in bands { word |= mask_of_one(group, band) }
   word
 }
