@@ -1,7 +1,7 @@
 // Narrows an answer's ranges to the width of its codes, so that a vector can compare many at once.
 
 import ../numbers { Integer, Raw, are_codes }
-import ../solver/ranges { Point, Range, covers, is_canonical }
+import ../solver/ranges { Point, Range, covers, is_canonical, search }
 
 // A range at the width of the codes that it's compared with.
 pub type Band<Code: Integer> { first: Code, last: Code }
@@ -86,11 +86,10 @@ pub inline fn Bands.list(self) -> List<Band<R.Code>> {
   List.filled_by(@size(), at => @at(at))
 }
 
-pub fn search<Code: Integer>(bands: [Band<Code>], code: Code) -> Bool {
+pub fn any_has<Code: Integer>(bands: [Band<Code>], code: Code) -> Bool {
   claim if ascend(bands) { result == any_covers(bands, code.as_point()) }
 
-  at = bands.partition_point(band => band.last < code)
-  at < bands.size and bands[at].first <= code
+  search(bands, code, band => (band.first, band.last))
 }
 
 spec fn is_in_gap(ranges: [Range], point: Point) -> Bool {

@@ -4,7 +4,7 @@ part proofs/job
 
 import ../numbers { Integer, Raw, are_codes }
 import ../solver/ranges { Range, contains, covers, is_canonical }
-import ./bands { Bands, is_in_neither, search }
+import ./bands { Bands, any_has, is_in_neither }
 import ./method { Method }
 import ./nan_code { load_nan_code }
 import ./vectors { mask_of_many, mask_of_neither, mask_of_one }
@@ -79,7 +79,7 @@ pub inline fn Job.run<R: Raw>(self, ranges: [Range], raws: [R], edit words: [u64
     }
     :search_listed_bands => {
       listed = bands.list()
-      @by_reading(verdicts, raws, flips, code => search(listed, code), edit words)
+      @by_reading(verdicts, raws, flips, code => any_has(listed, code), edit words)
     }
     :search_ranges => @search_ranges(verdicts, raws, ranges, edit words)
   }

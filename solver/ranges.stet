@@ -41,8 +41,17 @@ pub proof fn within_by_points(ranges: [Range], first: Int, last: Int) {
 pub fn contains(ranges: [Range], point: Point) -> Bool {
   claim if is_canonical(ranges) { result == covers(ranges, point) }
 
-  at = ranges.partition_point(range => range.last < point)
-  at < ranges.size and ranges[at].first <= point
+  search(ranges, point, range => (range.first, range.last))
+}
+
+// A binary search for the point, in ascending ranges of any type, whose ends may be narrower.
+pub inline fn search<Span, End: Number>(
+  spans: [Span],
+  point: End,
+  ends_of: fn(Span) -> (End, End),
+) -> Bool {
+  at = spans.partition_point(span => ends_of(span).1 < point)
+  at < spans.size and ends_of(spans[at]).0 <= point
 }
 
 // The end of the range that the point is in, or else of the gap that it's in.
