@@ -6,7 +6,7 @@ import bitset { BitSet }
 import ./numbers { Integer, Raw, are_codes }
 import ./screening/job { Job }
 import ./screening/verdicts {
-  Verdicts, count_before, count_in_chunk, count_of_part, is_word, verdicts_of,
+  Verdicts, count_before, count_in_part, count_of_part, is_word, verdicts_of,
 }
 import ./solver/ranges { Range }
 
@@ -48,10 +48,10 @@ fn mask_words<R: Raw>(ranges: [Range], raws: [R]) -> List<u64> {
   var words = List.filled(raws.size.ceil_div(64), u64(0))
   if part_size<R>(raws.size) is some(size) {
     words.parallel_chunks(size / 64, (start, edit part) => {
-      mark_part(ranges, raws[64 * start..].first_items(size), edit part)
+      mark_on_one_core(ranges, raws[64 * start..].first_items(size), edit part)
     })
   } else {
-    mark_part(ranges, raws, edit words)
+    mark_on_one_core(ranges, raws, edit words)
   }
 
   words
@@ -64,27 +64,28 @@ pub fn count<R: Raw>(ranges: [Range], raws: [R]) -> Size {
   proved require are_codes<R>(ranges)
   claim result == verdicts.count(is_inside => is_inside)
 
-  size = part_size<R>(raws.size) else return count_part(ranges, raws)
+  size = part_size<R>(raws.size) else return count_on_one_core(ranges, raws)
   var counts = List.filled(raws.size.ceil_div(size), Size(0))
-  counts.parallel_each((part, edit found) => { found = count_chunk(ranges, raws, part, size) })
+  counts.parallel_each((part, edit found) => { found = count_nth_part(ranges, raws, part, size) })
   total_of(proof_only(verdicts), size, counts)
 }
 
-inline fn count_chunk<R: Raw>(ranges: [Range], raws: [R], part: Int, size: Size) -> Size {
+// Cuts the array into parts of this size, and counts in one of them.
+inline fn count_nth_part<R: Raw>(ranges: [Range], raws: [R], part: Int, size: Size) -> Size {
   spec verdicts = verdicts_of(ranges, raws)
 
   proved require are_codes<R>(ranges)
-  claim result == count_in_chunk(verdicts, part, size)
+  claim result == count_in_part(verdicts, part, size)
 
   readings = raws.chunk_up_to(part, size)
   prove verdicts_of(ranges, readings) == verdicts[part * size..min(part * size + size, raws.size)]
   proof count_of_part(verdicts, part * size, size)
-  count_part(ranges, readings)
+  count_on_one_core(ranges, readings)
 }
 
 fn total_of(verdicts: Verdicts, size: Size, counts: [Size]) -> Size {
   proved require verdicts.size <= min(counts.size * size, 1 << 56)
-  proved require every part, found in counts { found == count_in_chunk(verdicts, part, size) }
+  proved require every part, found in counts { found == count_in_part(verdicts, part, size) }
   claim result == verdicts.count(is_inside => is_inside)
 
   var total = 0
@@ -108,7 +109,8 @@ inline fn part_size<R: Raw>(readings: Size) -> Size? {
   64 * readings.ceil_div(64 * parts)
 }
 
-simd fn mark_part<R: Raw>(ranges: [Range], raws: [R], edit words: [u64]) {
+// These two take a whole array, or a part that has been cut from one.
+simd fn mark_on_one_core<R: Raw>(ranges: [Range], raws: [R], edit words: [u64]) {
   require words.size == raws.size.ceil_div(64)
   proved require are_codes<R>(ranges)
   claim every at in 0..words.size { is_word(words[at], verdicts_of(ranges, raws), 64 * at) }
@@ -116,7 +118,7 @@ simd fn mark_part<R: Raw>(ranges: [Range], raws: [R], edit words: [u64]) {
   _ = Job.mark.run(ranges, raws, edit words)
 }
 
-simd fn count_part<R: Raw>(ranges: [Range], raws: [R]) -> Size {
+simd fn count_on_one_core<R: Raw>(ranges: [Range], raws: [R]) -> Size {
   proved require are_codes<R>(ranges)
   claim result == verdicts_of(ranges, raws).count(is_inside => is_inside)
 

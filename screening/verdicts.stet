@@ -29,7 +29,7 @@ pub spec fn count_before(verdicts: [Bool], end: Int) -> Int {
   verdicts[..max(0, min(end, verdicts.size))].count(is_inside => is_inside)
 }
 
-pub spec fn count_in_chunk(verdicts: [Bool], part: Int, size: Int) -> Int {
+pub spec fn count_in_part(verdicts: [Bool], part: Int, size: Int) -> Int {
   count_before(verdicts, part * size + size) - count_before(verdicts, part * size)
 }
 
