@@ -150,19 +150,36 @@ inline fn Job.by_group<R: Raw>(
   whole = raws.size / 64
   stride = whole / streams
   var total = 0
+  proof streams_start_and_end(self, verdicts, words, total, stride)
   for step in 0..stride {
+    invariant @has_streamed(verdicts, words, total, stride, step, 0)
+
     for stream in 0..streams {
       invariant @has_streamed(verdicts, words, total, stride, step, stream)
+      invariant stream < streams or @has_streamed(verdicts, words, total, stride, step + 1, 0)
 
       at = stream * stride + step
       for line in 0..R.Code.bytes {
         raws.prefetch(64 * at + (prefetch_bytes + 64 * line) / R.Code.bytes)
       }
 
+      spec (before, so_far) = (words, total)
       total += @visit(verdicts, at, mask_of(raws.chunk(at, 64)) ^ flip, edit words)
+      proof one_more_word(
+        self,
+        verdicts,
+        before,
+        words,
+        so_far,
+        total - so_far,
+        stride,
+        step,
+        stream,
+      )
     }
   }
 
+  proof streams_start_and_end(self, verdicts, words, total, stride)
   for at in streams * stride..whole {
     invariant if self is :count { total == count_before(verdicts, 64 * at) }
     invariant if self is :mark {

@@ -1,6 +1,6 @@
 part of job
 
-// Each of the four streams has done `step` words, and those before `stream` have done one more.
+// Each stream has done `step` words, and those before `next` have done one more.
 spec fn Job.has_streamed(
   self,
   verdicts: [Bool],
@@ -8,27 +8,71 @@ spec fn Job.has_streamed(
   total: Int,
   stride: Int,
   step: Int,
-  stream: Int,
+  next: Int,
 ) -> Bool {
-  (end0, end1, end2, end3) = (
-    step + Int(stream > 0),
-    stride + step + Int(stream > 1),
-    2 * stride + step + Int(stream > 2),
-    3 * stride + step + Int(stream > 3),
-  )
+  opaque
+
   match self {
-    :mark => every at in 0..words.size {
-      if at < end0 or stride <= at < end1 or 2 * stride <= at < end2 or 3 * stride <= at < end3 {
-        is_word(words[at], verdicts, 64 * at)
+    :mark => every stream in 0..streams {
+      every at in 0..words.size {
+        if stream * stride <= at < stream * stride + step + Int(stream < next) {
+          is_word(words[at], verdicts, 64 * at)
+        }
       }
     }
-    :count => total
-      == count_before(verdicts, 64 * end0)
-        + count_before(verdicts, 64 * end1)
-        - count_before(verdicts, 64 * stride)
-        + count_before(verdicts, 64 * end2)
-        - count_before(verdicts, 128 * stride)
-        + count_before(verdicts, 64 * end3)
-        - count_before(verdicts, 192 * stride)
+    :count => total == range_list(0, streams).sum(stream => {
+      count_before(verdicts, 64 * (stream * stride + step + Int(stream < next)))
+        - count_before(verdicts, 64 * (stream * stride))
+    })
   }
+}
+
+// The streams start with nothing done, and end with all the words before `streams * stride` done.
+proof fn streams_start_and_end(job: Job, verdicts: [Bool], words: [u64], total: Int, stride: Int) {
+  require stride >= 0
+  claim job.has_streamed(verdicts, words, 0, stride, 0, 0)
+  claim if job.has_streamed(verdicts, words, total, stride, stride, 0) {
+    match job {
+      :mark => every at in 0..min(streams * stride, words.size) {
+        is_word(words[at], verdicts, 64 * at)
+      }
+      :count => total == count_before(verdicts, 64 * streams * stride)
+    }
+  }
+
+  unfold job.has_streamed(verdicts, words, 0, stride, 0, 0)
+  unfold job.has_streamed(verdicts, words, total, stride, stride, 0)
+}
+
+proof fn one_more_word(
+  job: Job,
+  verdicts: [Bool],
+  before: [u64],
+  after: [u64],
+  total: Int,
+  added: Int,
+  stride: Int,
+  step: Int,
+  stream: Int,
+) {
+  spec at = stream * stride + step
+
+  require 0 <= step < stride, 0 <= stream < streams
+  require job.has_streamed(verdicts, before, total, stride, step, stream)
+  require match job {
+    :mark => at < after.size
+      and is_word(after[at], verdicts, 64 * at)
+      and after.size == before.size
+      and after == before.with_item_at(at, after[at])
+    :count => added == count_before(verdicts, 64 * (at + 1)) - count_before(verdicts, 64 * at)
+  }
+
+  claim job.has_streamed(verdicts, after, total + added, stride, step, stream + 1)
+  claim if stream + 1 == streams {
+    job.has_streamed(verdicts, after, total + added, stride, step + 1, 0)
+  }
+
+  unfold job.has_streamed(verdicts, before, total, stride, step, stream)
+  unfold job.has_streamed(verdicts, after, total + added, stride, step, stream + 1)
+  unfold job.has_streamed(verdicts, after, total + added, stride, step + 1, 0)
 }
