@@ -4,9 +4,9 @@
 // the input's magnitude grows. So for each sign of the input, a range of results comes from one
 // range of magnitudes, whose ends are where the exact result crosses two rounding boundaries.
 //
-// Most steps are straight lines, which rise or fall all the way from one infinity to the other.
-// Those are solved for both signs at once. So is rounding to a whole number, which rises in stairs,
-// and counts as a line here.
+// Most steps are *monotone*: they never fall, or never rise, all the way from one infinity to the
+// other. Those are solved for both signs at once. There are two kinds, which are straight lines and
+// the stairs that whole.stet solves. Steps that hold a value to bounds are left to bounds.stet.
 
 part proofs/step
 
@@ -110,11 +110,11 @@ fn Step.preimage(self, take results: FloatSet) -> FloatSet {
   claim if @can_round_to(old results.format) { @inverts(result, old results) }
 
   if @operation is :hold_to(bounds) { return bounds.preimage(@input, results) }
-  if @operation is :to_whole(_) { return @invert_line(is_rising: true, results) }
+  if @operation is :to_whole(_) { return @invert_monotone(is_rising: true, results) }
 
   slope = @operation.slope(:positive)
   if slope is not :flat and @operation.is_line() {
-    @invert_line(is_rising: slope is :rising, results)
+    @invert_monotone(is_rising: slope is :rising, results)
   } else {
     @preimage_by_signs(results)
   }
@@ -122,8 +122,8 @@ fn Step.preimage(self, take results: FloatSet) -> FloatSet {
 
 // Only a NaN gives a NaN. This uses no vectors, but `simd` gets it a newer processor's shifts and
 // bit counts, without which solving takes a tenth longer.
-simd fn Step.invert_line(self, is_rising: Bool, take results: FloatSet) -> FloatSet {
-  proved require @runs_one_way(is_rising)
+simd fn Step.invert_monotone(self, is_rising: Bool, take results: FloatSet) -> FloatSet {
+  proved require @is_monotone(is_rising)
   claim result.format == @input and @inverts(result, old results)
 
   (output, has_nan) = (results.format, results.has_nan)
@@ -137,7 +137,7 @@ simd fn Step.invert_line(self, is_rising: Bool, take results: FloatSet) -> Float
 inline fn Step.invert_ranges(self, is_rising: Bool, output: Format, edit ranks: List<Range>) {
   spec targets = old ranks
 
-  proved require @runs_one_way(is_rising),
+  proved require @is_monotone(is_rising),
     are_ranks(output, ranks),
     are_met_in_order(ranks, is_rising)
   claim is_canonical(ranks), are_ranks(@input, ranks)
@@ -152,7 +152,7 @@ inline fn Step.invert_ranges(self, is_rising: Bool, output: Format, edit ranks: 
     invariant is_canonical(ranks[..kept]) and @are_sources(ranks[..kept], output, targets[..at])
 
     spec before = ranks[..kept]
-    (first, end) = @line_source(is_rising, output, ranks[at])
+    (first, end) = @monotone_source(is_rising, output, ranks[at])
     proof source_comes_next(self, is_rising, before, output, targets, at, first, end)
     if first < end {
       kept = ranges.append_in_place(edit ranks, kept, Range { first, last: end - 1 })
@@ -165,34 +165,39 @@ inline fn Step.invert_ranges(self, is_rising: Bool, output: Format, edit ranks: 
 }
 
 // The first rank whose result lands in the range, and the first after that whose result doesn't.
-inline fn Step.line_source(self, is_rising: Bool, output: Format, target: Range) -> (Int, Int) {
-  proved require @runs_one_way(is_rising),
+inline fn Step.monotone_source(self, is_rising: Bool, output: Format, target: Range) -> (Int, Int) {
+  proved require @is_monotone(is_rising),
     is_rank(output, target.first),
     is_rank(output, target.last)
   claim @is_source(is_rising, output, target, result.0, result.1)
 
-  low = @line_crossing(is_rising, output, Int(target.first))
-  high = @line_crossing(is_rising, output, Int(target.last) + 1)
+  low = @monotone_crossing(is_rising, output, Int(target.first))
+  high = @monotone_crossing(is_rising, output, Int(target.last) + 1)
   if is_rising { (low, high) } else { (high, low) }
 }
 
 // The first rank whose rounded result has risen to the given rank, or has fallen below it. That's
 // one past infinity if no input gets there.
-inline fn Step.line_crossing(self, is_rising: Bool, output: Format, rank: Int) -> Int {
-  proved require @runs_one_way(is_rising), rank >= -1 - highest_rank(output)
+inline fn Step.monotone_crossing(self, is_rising: Bool, output: Format, rank: Int) -> Int {
+  proved require @is_monotone(is_rising), rank >= -1 - highest_rank(output)
   claim @crosses_at(is_rising, output, rank, result)
 
   if rank == output.lowest_rank() or rank > output.infinity() {
     return if is_rising == (rank < 0) { @input.lowest_rank() } else { @input.infinity() + 1 }
   }
 
-  boundary = output.boundary_below(rank)
   if @operation is :to_whole(rounding) {
-    proof stairs_reach(self, rounding, output, rank)
-    if rank == plus_zero_rank { return plus_zero_rank }  // The result has the input's sign.
-    return whole.first_rank_past(rounding, @input, boundary.value, boundary.tie_rounds_up)
+    whole.first_rank_reaching(rounding, @input, output, rank)
+  } else {
+    @line_crossing(is_rising, output, rank)
   }
+}
 
+inline fn Step.line_crossing(self, is_rising: Bool, output: Format, rank: Int) -> Int {
+  proved require @is_sloping_line(is_rising), -highest_rank(output) <= rank <= highest_rank(output)
+  claim @crosses_at(is_rising, output, rank, result)
+
+  boundary = output.boundary_below(rank)
   root = @operation.solve(:positive, boundary.value) else never  // A line meets every target.
   proof root_splits_line(self, is_rising, output, rank, root.value())
   if rank != plus_zero_rank or root.significand != 0 {
@@ -228,7 +233,7 @@ fn Step.preimage_by_signs(self, results: FloatSet) -> FloatSet {
   joined = merged(ranks)
   proof ranges.within_by_points(joined, -1 - highest_rank(@input), highest_rank(@input))
 
-  // Every operation turns a NaN into a NaN.
+  // Arithmetic turns a NaN into a NaN.
   proof unfold @applied(none)
   FloatSet.new(@input, joined, results.has_nan)
 }

@@ -1,21 +1,43 @@
-// Finds where rounding to a whole number takes a float past a target.
+// Solves the steps that round to a whole number, whose results rise in stairs as the input does.
 
 part proofs/whole
 
 import ./dyadic { Dyadic }
-import ./format { Format }
-import ./ieee { Rounding, highest_rank, signed_size, whole_number }
+import ./format { Format, plus_zero_rank }
+import ./ieee { Rounding, highest_rank, is_rank, reaches, signed_size, whole_number }
 import ./scale { is_past, weight }
 
 // A target of 2 to this power, or more, lies among floats that are whole already, in every format.
 const whole_exponent = 53
 
-pub spec fn rounds_past(rounding: Rounding, units: Int, target: Int, or_equal: Bool) -> Bool {
+// The first of the input's ranks whose whole number, as a float of the output's format, has the
+// given rank or a higher one.
+pub inline fn first_rank_reaching(
+  rounding: Rounding,
+  input: Format,
+  output: Format,
+  rank: Int,
+) -> Int {
+  proved require -highest_rank(output) <= rank <= highest_rank(output)
+  claim -highest_rank(input) <= result <= highest_rank(input)
+  claim every float: Int {
+    if is_rank(input, float) {
+      (float >= result) == reaches(output, ieee.to_whole(rounding, ieee.value(input, float)), rank)
+    }
+  }
+
+  proof stairs_reach(rounding, input, output, rank)
+  if rank == plus_zero_rank { return plus_zero_rank }  // The result has the input's sign.
+  boundary = output.boundary_below(rank)
+  first_rank_past(rounding, input, boundary.value, boundary.tie_rounds_up)
+}
+
+spec fn rounds_past(rounding: Rounding, units: Int, target: Int, or_equal: Bool) -> Bool {
   is_past(whole_number(rounding, units) * weight(0), target, or_equal)
 }
 
 // The first rank whose whole number is above the target, or with `or_equal`, isn't below it.
-pub fn first_rank_past(rounding: Rounding, format: Format, target: Dyadic, or_equal: Bool) -> Int {
+fn first_rank_past(rounding: Rounding, format: Format, target: Dyadic, or_equal: Bool) -> Int {
   proved require target.is_short(), target.significand != 0
   claim -highest_rank(format) <= result <= highest_rank(format)
   claim every rank in -highest_rank(format)..highest_rank(format) {

@@ -9,11 +9,12 @@ spec fn Step.is_sloping_line(self, is_rising: Bool) -> Bool {
     and @operation.true_slope(:positive) == if is_rising { :rising } else { :falling }
 }
 
-spec fn Step.runs_one_way(self, is_rising: Bool) -> Bool {
+spec fn Step.is_monotone(self, is_rising: Bool) -> Bool {
   @is_sloping_line(is_rising) or (is_rising and @operation is :to_whole(_))
 }
 
-// From the input `crossing` on, a line's results have risen to the rank, or have fallen below it.
+// From the input `crossing` on, a monotone step's results have risen to the rank, or have fallen
+// below it.
 spec fn Step.crosses_at(self, is_rising: Bool, output: Format, rank: Int, crossing: Int) -> Bool {
   -1 - highest_rank(@input) <= crossing <= highest_rank(@input) + 1 and every input: Int {
     if is_rank(@input, input) {
@@ -22,7 +23,7 @@ spec fn Step.crosses_at(self, is_rising: Bool, output: Format, rank: Int, crossi
   }
 }
 
-// A line's results enter the target at the input `first`, and leave it at `end`.
+// A monotone step's results enter the target at the input `first`, and leave it at `end`.
 spec fn Step.is_source(
   self,
   is_rising: Bool,
@@ -236,27 +237,6 @@ proof fn root_splits_finite(
     prove step.applied(input) == step.operation.applied(:number(size))
   } else {
     prove size == 0 and step.applied(input) == step.operation.applied(:zero(input < 0))
-  }
-}
-
-proof fn stairs_reach(step: Step, rounding: ieee.Rounding, output: Format, rank: Int) {
-  require step.operation is :to_whole(its) and its == rounding
-  require -highest_rank(output) <= rank <= highest_rank(output)
-  claim every input: Int {
-    if is_rank(step.input, input) {
-      reaches(output, step.applied(input), rank)
-        == if rank == 0 or ieee.magnitude(input) == highest_rank(step.input) {
-          input >= 0
-        } else {
-          is_past(
-            ieee.whole_number(rounding, ieee.signed_size(step.input, input)) * scale.weight(0),
-            ieee.midpoint_below(output, rank),
-            tie_crosses(rank, true),
-          )
-        }
-    }
-  } by {
-    ieee.midpoint_splits(output, rank, 0)
   }
 }
 

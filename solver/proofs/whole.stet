@@ -1,5 +1,24 @@
 part of whole
 
+proof fn stairs_reach(rounding: Rounding, input: Format, output: Format, rank: Int) {
+  spec target = ieee.midpoint_below(output, rank)
+
+  require -highest_rank(output) <= rank <= highest_rank(output)
+
+  claim every float: Int {
+    if is_rank(input, float) {
+      reaches(output, ieee.to_whole(rounding, ieee.value(input, float)), rank)
+        == if rank == 0 or ieee.magnitude(float) == highest_rank(input) {
+          float >= 0
+        } else {
+          rounds_past(rounding, signed_size(input, float), target, ieee.magnitude(rank) % 2 == 0)
+        }
+    }
+  } by {
+    ieee.midpoint_splits(output, rank, 0)
+  }
+}
+
 // A float is whole already, or else both it and its whole number are smaller than the target.
 proof fn large_targets_ignore_rounding(rounding: Rounding, format: Format, target: Int) {
   require max(target, -target) >= weight(whole_exponent)
