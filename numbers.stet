@@ -8,6 +8,8 @@ import ./solver/ranges as sets { Point, Range, highest_point, is_canonical, is_w
 // A type that a chain's steps can round to.
 pub trait IeeeFloat: Plain {
   const format: Format
+
+  // Widens the float, which keeps its value exactly.
   as_f64(self) -> F64 uses nothing
 }
 
@@ -53,7 +55,8 @@ pub trait Raw: Plain + Shown {
       }
     }
 
-  // A float's value, which an F64 holds exactly. It's none for an integer.
+  // A float's `as_f64()`, or none for an integer. It's for code that doesn't know which of those it
+  // has. Users' generic code can call both, so neither can be renamed.
   widened(self) -> F64? uses nothing { none }
 }
 

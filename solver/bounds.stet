@@ -10,6 +10,7 @@ import ./format { Format, minus_zero_rank, plus_zero_rank }
 import ./ieee { Value, highest_rank, value_of }
 import ./ranges { Range, clipped, merged, push_unless_empty }
 
+// One of those steps, with the bound or bounds that it was given.
 pub type Bounds =
   | min(F64)
   | max(F64)
@@ -49,46 +50,47 @@ pub fn Bounds.preimage(self, format: Format, results: FloatSet) -> FloatSet {
   }
 
   match self {
-    :min(high) => Bound.min(format, format.rank(high)).sources(results)
-    :max(low) => Bound.max(format, format.rank(low)).sources(results)
+    :min(high) => KeptRanks.by_min(format, format.rank(high)).sources(results)
+    :max(low) => KeptRanks.by_max(format, format.rank(low)).sources(results)
     :min_ignoring_nan(high) =>
-      Bound.upper(format, format.rank(high), keeps_nan: false).sources(results)
+      KeptRanks.up_to(format, format.rank(high), keeps_nan: false).sources(results)
     :max_ignoring_nan(low) =>
-      Bound.lower(format, format.rank(low), keeps_nan: false).sources(results)
+      KeptRanks.down_to(format, format.rank(low), keeps_nan: false).sources(results)
     :clamp(low, high) => {
-      lowered = Bound.lower(format, format.rank(low), keeps_nan: true).sources(results)
-      Bound.upper(format, format.rank(high), keeps_nan: true).sources(lowered)
+      lowered = KeptRanks.down_to(format, format.rank(low), keeps_nan: true).sources(results)
+      KeptRanks.up_to(format, format.rank(high), keeps_nan: true).sources(lowered)
     }
   }
 }
 
-// It keeps the ranks from `first` to `last`, and replaces the others. A NaN bound has no rank.
-data Bound { format: Format, rank: Int?, first: Int, last: Int, keeps_nan: Bool }
+// What one bound does to a format's floats. It keeps the ranks from `first` to `last`, and replaces
+// the others with its own `rank`, which is none if it's a NaN.
+data KeptRanks { format: Format, rank: Int?, first: Int, last: Int, keeps_nan: Bool }
 
 // In these two, -0 is below +0, and a NaN replaces every number.
-fn Bound.min(format: Format, rank: Int?) -> Bound {
+fn KeptRanks.by_min(format: Format, rank: Int?) -> KeptRanks {
   first = format.lowest_rank()
-  Bound { format, rank, first, last: rank else (first - 1), keeps_nan: true }
+  KeptRanks { format, rank, first, last: rank else (first - 1), keeps_nan: true }
 }
 
-fn Bound.max(format: Format, rank: Int?) -> Bound {
+fn KeptRanks.by_max(format: Format, rank: Int?) -> KeptRanks {
   last = format.infinity()
-  Bound { format, rank, first: rank else (last + 1), last, keeps_nan: true }
+  KeptRanks { format, rank, first: rank else (last + 1), last, keeps_nan: true }
 }
 
 // These two go by the ordinary comparisons, so a zero keeps both zeros, and a NaN every number.
-fn Bound.upper(format: Format, rank: Int?, keeps_nan: Bool) -> Bound {
+fn KeptRanks.up_to(format: Format, rank: Int?, keeps_nan: Bool) -> KeptRanks {
   last = if rank == minus_zero_rank { plus_zero_rank } else { rank else format.infinity() }
-  Bound { format, rank, first: format.lowest_rank(), last, keeps_nan }
+  KeptRanks { format, rank, first: format.lowest_rank(), last, keeps_nan }
 }
 
-fn Bound.lower(format: Format, rank: Int?, keeps_nan: Bool) -> Bound {
+fn KeptRanks.down_to(format: Format, rank: Int?, keeps_nan: Bool) -> KeptRanks {
   first = if rank == plus_zero_rank { minus_zero_rank } else { rank else format.lowest_rank() }
-  Bound { format, rank, first, last: format.infinity(), keeps_nan }
+  KeptRanks { format, rank, first, last: format.infinity(), keeps_nan }
 }
 
 // The floats that are kept and are in the set, and all the others if the bound is in it.
-fn Bound.sources(self, results: FloatSet) -> FloatSet {
+fn KeptRanks.sources(self, results: FloatSet) -> FloatSet {
   proved require @is_valid()
   claim result.format == @format
   claim every float: Int? {

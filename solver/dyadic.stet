@@ -108,7 +108,7 @@ pub inline fn Dyadic.plus(self, other: Dyadic) -> Dyadic {
   if @significand == 0 { return other }
   if other.significand == 0 { return self }
 
-  (a, b) = (@widened(short_bits), other.widened(short_bits))
+  (a, b) = (@shifted_to_width(short_bits), other.shifted_to_width(short_bits))
   (large, small) = if a.exponent >= b.exponent { (a, b) } else { (b, a) }
   large.plus_smaller(small)
 }
@@ -160,7 +160,7 @@ inline fn Dyadic.long_division(self, divisor: Dyadic) -> Dyadic {
   claim result.is_long()
   claim result.stands_for(@value() * weight(0), divisor.value(), short_bits)
 
-  top = @widened(long_bits)
+  top = @shifted_to_width(long_bits)
   size = u64(divisor.significand)
   shift = short_bits - size.bit_width()
   proof shifts_to_width(size, size.bit_width(), short_bits)
@@ -240,7 +240,7 @@ fn rounded_to_odd(floor: Floor, exponent: Int) -> Dyadic {
 }
 
 // The same number, with its significand shifted up to the given width.
-fn Dyadic.widened(self, bits: Int) -> Dyadic {
+fn Dyadic.shifted_to_width(self, bits: Int) -> Dyadic {
   proved require 0 < bits <= long_bits, @fits(bits, 1300)
   claim result.value() == @value() and @exponent - bits <= result.exponent <= @exponent
   claim have_same_sign(result.significand, @significand)

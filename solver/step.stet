@@ -255,7 +255,7 @@ fn Step.magnitudes(self, sign: Sign, results: FloatSet) -> List<Range> {
   claim ranges.is_within(result, 0, highest_rank(@input))
   claim if @can_round_to(results.format) {
     every magnitude in 0..highest_rank(@input) + 1 {
-      covers(result, magnitude) == results.catches(@applied(rank_of(sign, magnitude)))
+      covers(result, magnitude) == results.catches(@applied(signed_rank(sign, magnitude)))
     }
   }
 
@@ -303,7 +303,7 @@ inline fn Step.push_sources(
     covers(found, magnitude)
       == (covers(old found, magnitude)
         or (0 < magnitude < highest_rank(@input)
-          and results.catches(@applied(rank_of(sign, magnitude)))))
+          and results.catches(@applied(signed_rank(sign, magnitude)))))
   }
 
   proof slope_gives_numbers(self, sign)
@@ -316,7 +316,7 @@ inline fn Step.push_sources(
             and lands_in_any(
               results.format,
               results.ranks[..at],
-              @applied(rank_of(sign, magnitude)),
+              @applied(signed_rank(sign, magnitude)),
             )))
     }
 
@@ -335,7 +335,7 @@ fn Step.crossing(self, sign: Sign, slope: Slope, output: Format, rank: Int) -> I
   claim 1 <= result <= highest_rank(@input)
   claim every magnitude in 1..highest_rank(@input) {
     (magnitude >= result)
-      == (reaches(output, @applied(rank_of(sign, magnitude)), rank) == (slope is :rising))
+      == (reaches(output, @applied(signed_rank(sign, magnitude)), rank) == (slope is :rising))
   }
 
   is_rising = slope is :rising

@@ -46,6 +46,7 @@ fn check_answer<R: Raw>(all: Passing<R>, raw: R) {
 }
 
 fn check_float<R: Raw, F: IeeeFloat>(raw: R, one: F) {
+  if one.as_f64() != 1.0 or (raw.widened() else 1.0) != 1.0 { panic("1 is widened wrongly") }
   chain = with_each_step<R, F>(one)
   check_chain(chain.to_f64(), 1.0, raw)
   check_chain(chain.to_f32(), 1.0, raw)

@@ -1,11 +1,11 @@
 part of bounds
 
-spec fn Bound.is_valid(self) -> Bool {
+spec fn KeptRanks.is_valid(self) -> Bool {
   ieee.is_float(@format, @rank)
     and -1 - highest_rank(@format) <= @first <= @last + 1 <= highest_rank(@format) + 1
 }
 
-spec fn Bound.held(self, float: Int?) -> Int? {
+spec fn KeptRanks.held(self, float: Int?) -> Int? {
   is_kept = if float is some(rank) { @first <= rank <= @last } else { @keeps_nan }
   if is_kept { float } else { @rank }
 }
@@ -13,13 +13,13 @@ spec fn Bound.held(self, float: Int?) -> Int? {
 // The step's result, as the solver sees it.
 spec fn Bounds.held(self, format: Format, float: Int?) -> Int? {
   match self {
-    :min(high) => Bound.min(format, format.rank(high)).held(float)
-    :max(low) => Bound.max(format, format.rank(low)).held(float)
-    :min_ignoring_nan(high) => Bound.upper(format, format.rank(high), false).held(float)
-    :max_ignoring_nan(low) => Bound.lower(format, format.rank(low), false).held(float)
+    :min(high) => KeptRanks.by_min(format, format.rank(high)).held(float)
+    :max(low) => KeptRanks.by_max(format, format.rank(low)).held(float)
+    :min_ignoring_nan(high) => KeptRanks.up_to(format, format.rank(high), false).held(float)
+    :max_ignoring_nan(low) => KeptRanks.down_to(format, format.rank(low), false).held(float)
     :clamp(low, high) => {
-      lowered = Bound.upper(format, format.rank(high), true).held(float)
-      Bound.lower(format, format.rank(low), true).held(lowered)
+      lowered = KeptRanks.up_to(format, format.rank(high), true).held(float)
+      KeptRanks.down_to(format, format.rank(low), true).held(lowered)
     }
   }
 }

@@ -1,6 +1,7 @@
 part of step
 
-spec fn rank_of(sign: Sign, magnitude: Int) -> Int {
+// The rank of the float with this sign and magnitude.
+spec fn signed_rank(sign: Sign, magnitude: Int) -> Int {
   if sign is :negative { -1 - magnitude } else { magnitude }
 }
 
@@ -268,7 +269,7 @@ proof fn root_splits_magnitudes(step: Step, sign: Sign, output: Format, rank: In
 
   claim every magnitude in 1..highest_rank(step.input) {
     ieee.size(step.input, magnitude) > 0
-      and (reaches(output, step.applied(rank_of(sign, magnitude)), rank) == is_rising)
+      and (reaches(output, step.applied(signed_rank(sign, magnitude)), rank) == is_rising)
         == is_past(ieee.size(step.input, magnitude), root, tie_crosses(rank, is_rising))
   } by {
     compares_with_root(step, sign, target, root, magnitude)
@@ -284,14 +285,14 @@ proof fn never_crosses(step: Step, sign: Sign, output: Format, rank: Int) {
   require step.operation.never_meets(sign, target)
 
   claim every magnitude in 1..highest_rank(step.input) {
-    reaches(output, step.applied(rank_of(sign, magnitude)), rank) == (slope is :falling)
+    reaches(output, step.applied(signed_rank(sign, magnitude)), rank) == (slope is :falling)
   }
 }
 
 proof fn slope_gives_numbers(step: Step, sign: Sign) {
   require step.operation.true_slope(sign) is not :flat
   claim every magnitude in 1..highest_rank(step.input) {
-    step.applied(rank_of(sign, magnitude)) is not :nan
+    step.applied(signed_rank(sign, magnitude)) is not :nan
   }
 }
 
@@ -299,7 +300,7 @@ proof fn results_are_flat(step: Step, sign: Sign) {
   require step.operation.is_arithmetic(), step.operation.true_slope(sign) is :flat
   claim step.operation.is_special(sign.factor)
   claim every magnitude in 1..highest_rank(step.input) {
-    step.applied(rank_of(sign, magnitude)) == step.operation.applied(value_of(sign.factor))
+    step.applied(signed_rank(sign, magnitude)) == step.operation.applied(value_of(sign.factor))
   } by {
     flat_gives_one_result(step.operation, sign, ieee.size(step.input, magnitude))
   }
@@ -309,7 +310,7 @@ proof fn results_at_the_ends(step: Step, sign: Sign) {
   spec zero = value_of(sign.factor * 0.0)
   spec infinity = value_of(sign.factor * F64.infinity())
 
-  claim zero is :zero(_), step.applied(rank_of(sign, 0)) == step.operation.applied(zero)
+  claim zero is :zero(_), step.applied(signed_rank(sign, 0)) == step.operation.applied(zero)
   claim infinity is :infinite(_),
-    step.applied(rank_of(sign, highest_rank(step.input))) == step.operation.applied(infinity)
+    step.applied(signed_rank(sign, highest_rank(step.input))) == step.operation.applied(infinity)
 }
