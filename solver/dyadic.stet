@@ -17,11 +17,30 @@ import ./scale {
 
 const short_bits = 54
 
+// A product of two short numbers has at most this many bits.
+pub const product_bits = 2 * short_bits
+
 // A dividend of this many bits leaves 62 or 63 in the quotient, which is more than any float has.
 const long_bits = short_bits + 62
 
 // A short number that's shifted this far still leaves room in long_bits for a carry.
 const max_alignment = long_bits - short_bits - 1
+
+// These limits on an exponent's size are only for the proofs, which need every exponent to be above
+// scale.stet's `finest_exponent`. Each is a round number a little above the worst case.
+//
+// A short number's exponent goes as far as -1075, for half of the smallest F64.
+const max_short_exponent = 1100
+
+// `plus` first shifts its terms up to short_bits, which takes up to 54 from their exponents.
+const max_term_exponent = 1200
+
+// It then shifts the larger one by up to max_alignment, which takes up to 61 more.
+const max_sum_exponent = 1300
+
+// `over` shifts a sum by up to long_bits and a short divisor by up to short_bits, and subtracts
+// their exponents. So a quotient's is within 1300 + 116 + 1100 + 54, and a product's is less.
+const max_long_exponent = 2700
 
 pub data Dyadic { significand: i128, exponent: Int }
 
@@ -36,12 +55,12 @@ pub spec fn Dyadic.fits(self, bits: Int, max_exponent: Int) -> Bool {
   -(1 << bits) < @significand < 1 << bits and -max_exponent <= @exponent <= max_exponent
 }
 
-pub spec fn Dyadic.is_short(self) -> Bool { @fits(short_bits, 1100) }
+pub spec fn Dyadic.is_short(self) -> Bool { @fits(short_bits, max_short_exponent) }
 
-pub spec fn Dyadic.is_sum(self) -> Bool { @fits(long_bits, 1300) }
+pub spec fn Dyadic.is_sum(self) -> Bool { @fits(long_bits, max_sum_exponent) }
 
 // Every number that the solver works out is within these limits.
-pub spec fn Dyadic.is_long(self) -> Bool { @fits(long_bits, 2700) }
+pub spec fn Dyadic.is_long(self) -> Bool { @fits(long_bits, max_long_exponent) }
 
 // The number is top / bottom, or else is that rounded to odd, with more than the given bits.
 pub spec fn Dyadic.stands_for(self, top: Int, bottom: Int, bits: Int) -> Bool {
@@ -103,7 +122,7 @@ pub fn Dyadic.times(self, other: Dyadic) -> Dyadic {
 pub inline fn Dyadic.plus(self, other: Dyadic) -> Dyadic {
   proved require @is_short(), other.is_short()
   claim result.is_sum()
-  claim result.stands_for(@value() + other.value(), 1, 2 * short_bits)
+  claim result.stands_for(@value() + other.value(), 1, product_bits)
 
   if @significand == 0 { return other }
   if other.significand == 0 { return self }
@@ -114,10 +133,10 @@ pub inline fn Dyadic.plus(self, other: Dyadic) -> Dyadic {
 }
 
 inline fn Dyadic.plus_smaller(self, small: Dyadic) -> Dyadic {
-  proved require @fits(short_bits, 1200), small.fits(short_bits, 1200)
-  proved require not @fits(short_bits - 1, 1200), small.exponent <= @exponent
+  proved require @fits(short_bits, max_term_exponent), small.fits(short_bits, max_term_exponent)
+  proved require not @fits(short_bits - 1, max_term_exponent), small.exponent <= @exponent
   claim result.is_sum()
-  claim result.stands_for(@value() + small.value(), 1, 2 * short_bits)
+  claim result.stands_for(@value() + small.value(), 1, product_bits)
 
   shift = min(@exponent - small.exponent, max_alignment)
   large = @shifted(shift)
@@ -196,7 +215,7 @@ pub inline fn Floor.first_past(self, or_equal: Bool) -> i128 {
 
 // Rounds down to a multiple of 2^unit.
 pub fn Dyadic.floor(self, unit: Int) -> Floor {
-  proved require @is_long(), -1300 <= unit <= 1300
+  proved require @is_long(), -max_sum_exponent <= unit <= max_sum_exponent
   proved require @exponent <= unit or max(@value(), -@value()) <= (1 << 64) * weight(unit)
   claim result.count * weight(unit) <= @value() < (result.count + 1) * weight(unit)
   claim -(1 << long_bits) <= result.count <= 1 << long_bits
@@ -241,7 +260,7 @@ fn rounded_to_odd(floor: Floor, exponent: Int) -> Dyadic {
 
 // The same number, with its significand shifted up to the given width.
 fn Dyadic.shifted_to_width(self, bits: Int) -> Dyadic {
-  proved require 0 < bits <= long_bits, @fits(bits, 1300)
+  proved require 0 < bits <= long_bits, @fits(bits, max_sum_exponent)
   claim result.value() == @value() and @exponent - bits <= result.exponent <= @exponent
   claim have_same_sign(result.significand, @significand)
   claim @significand == 0 or has_width(max(result.significand, -result.significand), bits)

@@ -22,13 +22,13 @@ pub proof fn quotient_compares(quotient: Dyadic, top: Int, bottom: Int, short: D
 pub proof fn sum_compares(sum: Dyadic, total: Int, a: Dyadic, b: Dyadic) {
   spec product = a.value() * b.value()
 
-  require sum.is_sum(), a.is_short(), b.is_short(), sum.stands_for(total, 1, 2 * short_bits)
+  require sum.is_sum(), a.is_short(), b.is_short(), sum.stands_for(total, 1, product_bits)
 
   claim have_same_sign(product - sum.value() * weight(0), product - total * weight(0))
 
   spec (significand, exponent) = (a.significand * b.significand, a.exponent + b.exponent)
   weight_product(a.exponent, b.exponent)
-  compares_alike(sum, 2 * short_bits, total, 1, significand, exponent)
+  compares_alike(sum, product_bits, total, 1, significand, exponent)
 }
 
 // No number of so few bits lies between a rounded one and the fraction that it stands for.

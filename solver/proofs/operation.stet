@@ -129,7 +129,7 @@ proof fn solves_mul_add(
   spec line = Operation.mul_add(factor, offset)
 
   require gradient.is_short(), gradient.value() == sign.applied(value_of(factor).units())
-  require rise.is_sum(), rise.stands_for(target - value_of(offset).units(), 1, 108)
+  require rise.is_sum(), rise.stands_for(target - value_of(offset).units(), 1, dyadic.product_bits)
   require root.is_long(), root.is_quotient(rise.value(), gradient.value())
 
   claim line.has_root(sign, target, root.value())
