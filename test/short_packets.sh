@@ -1,5 +1,5 @@
 #!/bin/sh
 set -e
 
-stet build tests/short_packets.stet -o tmp/short_packets
+stet build test/programs/short_packets.stet -o tmp/short_packets
 tmp/short_packets

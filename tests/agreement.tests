@@ -5,8 +5,8 @@ import preimage { Passing, Range, Raw }
 import random { Rng }
 import tasks
 import ./folds { little_memory }
-import ./plain { Comparison, Operator, Precision, Program, Step, Value }
-import ./programs {
+import ./helpers/plain { Comparison, Operator, Precision, Program, Step, Value }
+import ./helpers/programs {
   any_long_program, any_program, are_apart, extremes, near_whole_numbers, one_of, roundings, solved,
 }
 

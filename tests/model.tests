@@ -9,8 +9,8 @@ import /numbers { IeeeFloat }
 import /solver/format { Format }
 import /solver/ieee { Relation, Unrounded, rounds_to, value_of }
 import /solver/ranges { Point }
-import ./plain { Operator, Precision, Value }
-import ./programs { any_program, extended, extremes, near_whole_numbers, one_of, roundings }
+import ./helpers/plain { Operator, Precision, Value }
+import ./helpers/programs { any_program, extended, extremes, near_whole_numbers, one_of, roundings }
 
 table format_of(precision: Precision) -> Format {
   :f64  => :f64
