@@ -6,26 +6,16 @@ import extra/timing
 import /numbers { Integer, Raw }
 import /passing { Passing }
 import /solver/ranges { Range }
+import /test/programs/packet_times { PacketTimes }
 
 const range_counts = [0, 1, 2, 3, 16, 128, 129, 4096, 131_072]
 const sizes = [0, 1, 4, 16, 40, 63, 64, 65, 256, 600, 1100, 4096, 17_000, 33_000, 262_144]
+const options = timing.Options { time_per_case: 10ms, rounds: 5 }
 
 // What a call may cost however few readings it has, as `screen` has to allocate its set.
 const call_ns = 50.0
 
-// Returns the nanoseconds for each packet, of `has` on every reading, `count` and `screen`.
-fn times_of<R: Raw>(passing: Passing<R>, packets: [List<R>]) -> List<F64> {
-  inputs = timing.inputs(packets)
-  report = timing.run(timing.Options { time_per_case: 10ms, rounds: 5 }, (edit bench) => {
-    bench.time("has", inputs, packet => packet.count(raw => passing.has(raw)))
-    bench.time("count", inputs, packet => passing.count(packet))
-    bench.time("screen", inputs, packet => passing.screen(packet))
-  })
-
-  report.cases.map(case => case.best())
-}
-
-fn is_over_budget(times: [F64]) -> Bool { max(times[1], times[2]) > 1.5 * times[0] + call_ns }
+fn is_over_budget(times: PacketTimes) -> Bool { times.slower_call() > 1.5 * times.has + call_ns }
 
 // Returns how many shapes are too slow.
 fn check_type<R: Raw>(name: Str, decode: fn(i128) -> R) -> Int {
@@ -45,15 +35,14 @@ fn check_type<R: Raw>(name: Str, decode: fn(i128) -> R) -> Int {
       })
 
       // A busy moment can spoil a whole timing, so one that looks slow is taken again.
-      var times = times_of(passing, packets)
+      var times = PacketTimes.measure(passing, packets, options)
       for _ in 0..3 {
-        if is_over_budget(times) { times = times_of(passing, packets) }
+        if is_over_budget(times) { times = PacketTimes.measure(passing, packets, options) }
       }
 
       is_slow = is_over_budget(times)
-      shown = times.map(time => time.to_fixed(0)).join("/")
       Console.print(
-        "{size} of {name}, {ranges} ranges: {shown}{if is_slow { " SLOW" } else { "" }}"
+        "{size} of {name}, {ranges} ranges: {times}{if is_slow { " SLOW" } else { "" }}"
       )
       slow += Int(is_slow)
     }

@@ -3,6 +3,7 @@
 
 import preimage { Chain }
 import extra/timing
+import ./packet_times { PacketTimes }
 
 fn main() {
   var chain = Chain<u32, F64>.new()
@@ -16,15 +17,8 @@ fn main() {
   screened = packets.sum(packet => passing.screen(packet).count())
   if counted != 499_970 or screened != 499_970 { panic("they found {counted} and {screened}") }
 
-  inputs = timing.inputs(packets[..1000])
-  report = timing.run(timing.Options { rounds: 20 }, (edit bench) => {
-    bench.time("has", inputs, packet => packet.count(raw => passing.has(raw)))
-    bench.time("count", inputs, packet => passing.count(packet))
-    bench.time("screen", inputs, packet => passing.screen(packet))
-  })
-
-  // Other scripts run at the same time, so this goes by each one's best round, and leaves room.
-  Console.print(report.text())
-  times = report.cases.map(case => case.best())
-  if max(times[1], times[2]) > 3.0 * times[0] { panic("short packets are slow") }
+  // Other scripts run at the same time, so this leaves room.
+  times = PacketTimes.measure(passing, packets[..1000], timing.Options { rounds: 20 })
+  Console.print("The nanoseconds for has/count/screen are {times}")
+  if times.slower_call() > 3.0 * times.has { panic("short packets are slow") }
 }
