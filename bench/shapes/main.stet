@@ -9,16 +9,12 @@ import extra/timing
 fn stripes<R: Raw>(count: Size) -> Passing<R> {
   chain = Chain<R, F64>.new()
   width = 15_000.0 / F64(count)
-  var bands = List.filled_by(count, at => {
+  bands = List.filled_by(count, at => {
     start = F64(2 * at + 1) * width
     chain.passing(:greater(start)).intersection(chain.passing(:less(start + width)))
   })
 
-  while bands.size > 1 {
-    bands = bands.chunks(2).map(pair => pair[0].union(pair[pair.size - 1]))
-  }
-
-  bands[0]
+  Passing<R>.union_of(bands)
 }
 
 fn time_type<R: Raw>(name: Str, convert: fn(Int) -> R) {
