@@ -4,11 +4,11 @@
 
 import half { BF16, F16 }
 import random
-import /preimage { Chain }
-import /numbers { IeeeFloat }
-import /solver/format { Format }
-import /solver/ieee { Relation, Unrounded, rounds_to, value_of }
-import /solver/ranges { Point }
+import ../preimage { Chain }
+import ../numbers { IeeeFloat }
+import ../solver/format { Format }
+import ../solver/ieee { Relation, Unrounded, rounds_to, value_of }
+import ../solver/ranges { Point }
 import ./helpers/plain { Operator, Precision, Value }
 import ./helpers/programs { any_program, extended, extremes, near_whole_numbers, one_of, roundings }
 
