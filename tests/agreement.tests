@@ -9,88 +9,11 @@ import ./helpers/plain { Comparison, Operator, Precision, Program, Step, Value }
 import ./helpers/programs {
   any_long_program, any_program, are_apart, extremes, near_whole_numbers, one_of, roundings, solved,
 }
-
-table RawType | bits: Int | is_signed: Bool {
-  uint8       | 8         | false
-  int8        | 8         | true
-  uint16      | 16        | false
-  int16       | 16        | true
-  uint32      | 32        | false
-  int32       | 32        | true
-  uint64      | 64        | false
-  int64       | 64        | true
-  f64         | 64        | false
-  f32         | 32        | false
-  f16         | 16        | false
-  bf16        | 16        | false
-}
-
-fn RawType.lowest(self) -> i128 {
-  if @is_signed { -(i128(1) << (@bits - 1)) } else { 0 }
-}
-
-fn RawType.highest(self) -> i128 { @lowest() + (i128(1) << @bits) - 1 }
-
-fn RawType.solve(self, program: Program) -> List<Range> {
-  match self {
-    :uint8 => solved<u8>(program).ranges
-    :int8 => solved<i8>(program).ranges
-    :uint16 => solved<u16>(program).ranges
-    :int16 => solved<i16>(program).ranges
-    :uint32 => solved<u32>(program).ranges
-    :int32 => solved<i32>(program).ranges
-    :uint64 => solved<u64>(program).ranges
-    :int64 => solved<Int>(program).ranges
-    :f64 => solved<F64>(program).ranges
-    :f32 => solved<F32>(program).ranges
-    :f16 => solved<F16>(program).ranges
-    :bf16 => solved<BF16>(program).ranges
-  }
-}
-
-fn RawType.reading(self, code: i128, precision: Precision) -> F64 {
-  match self {
-    :f64 => precision.round(F64.from_bits(u64(code)))
-    :f32 => precision.round(F32.from_bits(u32(code)))
-    :f16 => precision.round(F16.from_bits(u16(code)).to_f32())
-    :bf16 => precision.round(BF16.from_bits(u16(code)).to_f32())
-    else => precision.round_integer(code)
-  }
-}
-
-fn RawType.code_of(self, number: u8) -> i128 {
-  precision = Precision.from_name(@name) else return number
-  precision.bits(F64(number))
-}
-
-// Some codes are made short, which gives small integers and subnormal floats.
-fn RawType.any_code(self, edit rng: Rng) -> i128 {
-  code = @lowest() + (rng.next() >> (64 - @bits))
-  if rng.chance(0.3) { code >> rng.below(@bits) } else { code }
-}
-
-fn RawType.any_program(self, edit rng: Rng, witness: i128) -> Program {
-  precision = if rng.chance(0.3) { Precision.f64 } else { one_of(edit rng, Precision.all) }
-  any_program(edit rng, Value { precision, number: @reading(witness, precision) })
-}
-
-// The codes of the type's ends, zeros and infinities.
-fn RawType.landmarks(self) -> List<i128> {
-  sign = i128(1) << (@bits - 1)
-  infinity: i128 = match self {
-    :f64 => 0x7ff0_0000_0000_0000
-    :f32 => 0x7f80_0000
-    :f16 => 0x7c00
-    :bf16 => 0x7f80
-    else => 0
-  }
-
-  [@lowest(), @highest(), 0, sign, infinity, sign + infinity]
-}
+import ./helpers/raw_types { RawType }
 
 fn expect_agreement(raw: RawType, program: Program, ranges: [Range], code: i128) {
   is_inside = ranges.any(range => range.first <= code <= range.last)
-  if is_inside != program.passes(raw.reading(code, program.start)) {
+  if is_inside != raw.passes(program, code) {
     panic("{ranges} is wrong about the {raw} with code {code}, in {program}")
   }
 }
@@ -100,13 +23,9 @@ fn expect_agreement_around(raw: RawType, program: Program, codes: [i128]) {
   ranges = raw.solve(program)
   expect ranges.all(range => raw.lowest() <= range.first and range.last <= raw.highest())
 
-  var probes = raw.landmarks() + codes
-  for range in ranges { probes.extend([range.first, range.last]) }
-  for probe in probes {
-    for code in max(probe - 1, raw.lowest())..=min(probe + 1, raw.highest()) {
-      expect_agreement(raw, program, ranges, code)
-    }
-  }
+  var centers = copy codes
+  for range in ranges { centers.extend([range.first, range.last]) }
+  for code in raw.probes(centers) { expect_agreement(raw, program, ranges, code) }
 }
 
 test "generated chains agree at the ends of their ranges, and elsewhere" (seed: u64) {
@@ -156,7 +75,7 @@ test "any number of folds is solved in a little memory, if few readings differ" 
   var rng = random.new(seed)
   raw = one_of(edit rng, RawType.all)
   start = one_of(edit rng, Precision.all)
-  coarseness = if raw is :f64 | :f32 | :f16 | :bf16 { Precision.bf16 } else { start }
+  coarseness = if raw.is_float() { Precision.bf16 } else { start }
   var width = 20.0 + 30.0 * rng.float()
   var steps: List<Step> = [
     :convert(coarseness),
@@ -276,58 +195,32 @@ fn coded<R: Raw>(answer: Passing<R>, encode: fn(R) -> i128) -> CodedValues {
   }
 }
 
-fn RawType.is_float(self) -> Bool { Precision.from_name(@name) is not none }
-
-// Compares two readings with the real `<=`.
-fn RawType.is_at_most(self, a: i128, b: i128) -> Bool {
-  if @is_float() { @reading(a, :f64) <= @reading(b, :f64) } else { a <= b }
-}
-
-// The code of the next higher or lower reading, if there is one.
-fn RawType.neighbor(self, code: i128, direction: Int) -> i128? {
-  if not @is_float() {
-    return if @lowest() <= code + direction <= @highest() { some(code + direction) } else { none }
-  }
-
-  sign = i128(1) << (@bits - 1)
-  outward = if code < sign { 1 } else { -1 }
-  if code % sign == 0 and direction != outward { return sign - code }
-  next = code + direction * outward
-  if @reading(next, :f64).is_nan() { none } else { some(next) }
-}
-
 // A user's own filter, with the two checks that comparisons can't make.
-fn RawType.filter_passes(self, values: CodedValues, code: i128) -> Bool {
-  if @reading(code, :f64).is_nan() { return values.has_nan }
-  values.failing_zero != code
-    and values.ends.any(((low, high)) => @is_at_most(low, code) and @is_at_most(code, high))
+fn CodedValues.filter_passes(self, raw: RawType, code: i128) -> Bool {
+  if raw.reading(code, :f64).is_nan() { return @has_nan }
+  @failing_zero != code
+    and @ends.any(((low, high)) => raw.is_at_most(low, code) and raw.is_at_most(code, high))
 }
 
 // The ranges ascend, every end passes, the next reading outward fails, and the filter is right
 // around the ends and the given codes.
 fn expect_values(raw: RawType, values: CodedValues, codes: [i128], passes: fn(i128) -> Bool) {
-  var probes = raw.landmarks() + codes
+  var centers = copy codes
   for at, (low, high) in values.ends {
     expect raw.is_at_most(low, high)
     expect at == 0 or not raw.is_at_most(low, values.ends[at - 1].1)
     for (end, direction) in [(low, -1), (high, 1)] {
       expect passes(end)
       if raw.neighbor(end, direction) is some(outside) { expect not passes(outside) }
-      probes.push(end)
+      centers.push(end)
     }
   }
 
-  for probe in probes {
-    for code in max(probe - 1, raw.lowest())..=min(probe + 1, raw.highest()) {
-      if raw.filter_passes(values, code) != passes(code) {
-        panic("{values} is wrong about the {raw} with code {code}")
-      }
+  for code in raw.probes(centers) {
+    if values.filter_passes(raw, code) != passes(code) {
+      panic("{values} is wrong about the {raw} with code {code}")
     }
   }
-}
-
-fn RawType.passes(self, program: Program, code: i128) -> Bool {
-  program.passes(@reading(code, program.start))
 }
 
 // Tries one program, its complement, and its union and intersection with another.
