@@ -2,7 +2,9 @@
 
 import half { BF16, F16 }
 import preimage { Chain, Passing, Raw, Test, ValueRange, Values }
-import random
+import random { Rng }
+import ./helpers/programs { solved }
+import ./helpers/raw_types { RawType }
 
 const infinity = F32.infinity()
 
@@ -201,4 +203,84 @@ test "a printed F32 or F64 is read back as the same one, and as the same F64" (s
 test "a printed integer has all of its digits" (unsigned: u64, signed: Int) {
   expect printed_ends(unsigned).all(text => text.to_u64() == unsigned)
   expect printed_ends(signed).all(text => text.to_int() == signed)
+}
+
+// An answer's values, with each reading given by its code.
+data CodedValues { ends: List<(i128, i128)>, has_nan: Bool, failing_zero: i128? }
+
+fn coded<R: Raw>(answer: Passing<R>, encode: fn(R) -> i128) -> CodedValues {
+  values = answer.as_values()
+  CodedValues {
+    ends: values.ranges.map(range => (encode(range.low), encode(range.high))),
+    has_nan: values.has_nan,
+    failing_zero: values.failing_zero.map(zero => encode(zero)),
+  }
+}
+
+// A user's own filter, with the two checks that comparisons can't make.
+fn CodedValues.filter_passes(self, raw: RawType, code: i128) -> Bool {
+  if raw.reading(code, :f64).is_nan() { return @has_nan }
+  @failing_zero != code
+    and @ends.any(((low, high)) => raw.is_at_most(low, code) and raw.is_at_most(code, high))
+}
+
+// The ranges ascend, every end passes, the next reading outward fails, and the filter is right
+// around the ends and the given codes.
+fn expect_values(raw: RawType, values: CodedValues, codes: [i128], passes: fn(i128) -> Bool) {
+  var centers = copy codes
+  for at, (low, high) in values.ends {
+    expect raw.is_at_most(low, high)
+    expect at == 0 or not raw.is_at_most(low, values.ends[at - 1].1)
+    for (end, direction) in [(low, -1), (high, 1)] {
+      expect passes(end)
+      if raw.neighbor(end, direction) is some(outside) { expect not passes(outside) }
+      centers.push(end)
+    }
+  }
+
+  for code in raw.probes(centers) {
+    if values.filter_passes(raw, code) != passes(code) {
+      panic("{values} is wrong about the {raw} with code {code}")
+    }
+  }
+}
+
+// Tries one program, its complement, and its union and intersection with another.
+fn expect_combined_values<R: Raw>(edit rng: Rng, raw: RawType, encode: fn(R) -> i128) {
+  var codes = List.filled_by(9, _ => raw.any_code(edit rng))
+  var first = raw.any_program(edit rng, witness: codes[0])
+  second = raw.any_program(edit rng, witness: codes[1])
+
+  // Only a division can tell the zeros apart.
+  if rng.chance(0.3) { first.steps.insert(0, :compute(:divide_into, 1.0, 0.0)) }
+
+  (a, b) = (solved<R>(first), solved<R>(second))
+  for range in a.ranges + b.ranges { codes.extend([range.first, range.last]) }
+  expect_values(raw, coded(a, encode), codes, code => raw.passes(first, code))
+  expect_values(raw, coded(a.complement(), encode), codes, code => not raw.passes(first, code))
+  expect_values(raw, coded(a.union(b), encode), codes, code => {
+    raw.passes(first, code) or raw.passes(second, code)
+  })
+
+  expect_values(raw, coded(a.intersection(b), encode), codes, code => {
+    raw.passes(first, code) and raw.passes(second, code)
+  })
+}
+
+test "ranges of values agree with generated chains, alone and combined" (seed: u64) {
+  var rng = random.new(seed)
+  for _ in 0..4 {
+    expect_combined_values<u8>(edit rng, :uint8, raw => raw)
+    expect_combined_values<i8>(edit rng, :int8, raw => raw)
+    expect_combined_values<u16>(edit rng, :uint16, raw => raw)
+    expect_combined_values<i16>(edit rng, :int16, raw => raw)
+    expect_combined_values<u32>(edit rng, :uint32, raw => raw)
+    expect_combined_values<i32>(edit rng, :int32, raw => raw)
+    expect_combined_values<u64>(edit rng, :uint64, raw => raw)
+    expect_combined_values<Int>(edit rng, :int64, raw => raw)
+    expect_combined_values<F64>(edit rng, :f64, raw => raw.bits())
+    expect_combined_values<F32>(edit rng, :f32, raw => raw.bits())
+    expect_combined_values<F16>(edit rng, :f16, raw => raw.bits())
+    expect_combined_values<BF16>(edit rng, :bf16, raw => raw.bits())
+  }
 }
