@@ -47,7 +47,16 @@ pub fn are_apart(a: Value, b: Value) -> Bool {
 // have neither.
 fn any_operators(edit rng: Rng) -> List<Operator> {
   takes_all = rng.chance(0.5)
-  Operator.all.filter(operator => takes_all or Int(operator) <= Int(Operator.abs))
+  Operator.all.filter(operator => takes_all or is_arithmetic(operator))
+}
+
+fn is_arithmetic(operator: Operator) -> Bool {
+  match operator {
+    :multiply | :add | :subtract | :subtract_from | :mul_add | :negate => true
+    :divide | :divide_into | :sqrt | :abs => true
+    :floor | :ceil | :trunc | :round | :round_half_even => false
+    :min | :max | :min_ignoring_nan | :max_ignoring_nan | :clamp => false
+  }
 }
 
 fn any_step(edit rng: Rng, operators: [Operator], value: Value) -> Step {
