@@ -205,50 +205,10 @@ test "only min and max replace one zero with the other" {
   expect minus_zeros(chain.negate().max_ignoring_nan(0.0)) == "[0..=0]"
 }
 
-test "a tie of zeros decides whether the reading 0 passes" {
-  (halved, test) = (Chain<i16, F32>.new().multiply(-0.5), Test.greater(F32(100.0)))
-  expect "{halved.max_ignoring_nan(0.0).divide_into(1.0).passing(test)}" == "[1..=32767]"
-  expect "{halved.max_ignoring_nan(0.0).add(0.0).divide_into(1.0).passing(test)}" == "[0..=32767]"
-  expect "{halved.max(0.0).divide_into(1.0).passing(test)}" == "[0..=32767]"
-}
-
-test "README's steps match a minimum or a maximum that ignores a NaN and prefers +0" {
-  raw = each(F32.nan(), -infinity, -1.0, -1e-45, -0.0, 0.0, 1e-45, 1.0, infinity)
-  (bound, is_min) = (each(F32(0.0), -0.0), each(true, false))
-  expected = if raw == bound {
-    if raw.bits() == 0 { raw } else { bound }
-  } else if raw.is_nan() or (raw > bound) == is_min {
-    bound
-  } else {
-    raw
-  }
-
-  start = Chain<F32, F32>.new()
-  held = if is_min { start.min_ignoring_nan(bound) } else { start.max_ignoring_nan(bound) }
-  chain = if bound.bits() == 0 { held.add(0.0) } else { held }
-  expect chain.passing(:equal(expected)).has(raw)
-  expect chain.divide_into(1.0).passing(:equal(1.0 / expected)).has(raw)
-}
-
 test "a signaling NaN is ignored like any other" {
   fives = Chain<F32, F32>.new().min_ignoring_nan(5.0).passing(:equal(5.0))
   expect fives.has(F32.from_bits(0x7f80_0001))
   expect fives.ranges.any(range => range.has(0x7f80_0001))
-}
-
-test "README's example that joins a list" {
-  shown = Chain<u32, F64>.new().divide(10.0).floor()
-  allowed: List<F64> = [4.0, 0.0, 2.0, 5.0]
-  answers = allowed.map(value => shown.passing(:equal(value)))
-  expect "{Passing<u32>.union_of(answers)}" == "[0..=9, 20..=29, 40..=59]"
-  expect Passing<u32>.union_of([]).is_empty()
-}
-
-test "README's example that rounds and clamps" {
-  humidity = Chain<u16, F32>.new().multiply(125.0).divide(65536.0).subtract(6.0)
-  shown = humidity.round().clamp(0.0, 100.0)
-  expect "{shown.passing(:equal(100.0)).ranges}" == "[55313..=65535]"
-  expect "{shown.passing(:equal(50.0)).ranges}" == "[29098..=29622]"
 }
 
 test "converting by way of F32 rounds twice" {

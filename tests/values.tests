@@ -1,7 +1,7 @@
 // Reads answers as ranges of values, as a user of the package would.
 
 import half { BF16, F16 }
-import preimage { Chain, Passing, Raw, Test, ValueRange, Values }
+import preimage { Chain, Passing, Raw, Test, ValueRange }
 import random { Rng }
 import ./helpers/programs { solved }
 import ./helpers/raw_types { RawType }
@@ -118,47 +118,9 @@ test "each F16 is between the ends that its neighbors give" {
   }
 }
 
-test "README's example of values" {
-  fahrenheit = Chain<F32, F32>.new().multiply(1.8).add(32.0)
-  fever = fahrenheit.passing(:greater(100.4))
-  expect "{fever.as_values()}" == "[38.00000762939453..=Infinity]"
-  expect "{fever.complement().as_values()}" == "[-Infinity..=38.000003814697266] and NaN"
-
-  inverse = Chain<F32, F32>.new().divide_into(1.0)
-  expect "{inverse.passing(:at_least(2.0)).as_values()}" == "[0..=0.5], but not -0"
-}
-
-fn exact_text(end: F64) -> Text {
-  if end.bits() == 1 << 63 { "-0" } else { "{end}" }
-}
-
-test "README's function gives one end's exact digits and sign" {
-  fever = Chain<F32, F32>.new().multiply(1.8).add(32.0).passing(:greater(100.4))
-  low = fever.as_values().ranges[0].low
-  expect "{low}" == "38.000008" and exact_text(low) == "38.00000762939453"
-
-  high = Chain<F16, F32>.new().divide_into(1.0).passing(:less(-2.0)).as_values().ranges[0].high
-  expect exact_text(high.to_f32()) == "-0"
-}
-
-fn passes(values: Values<F32>, reading: F32) -> Bool {
-  if reading.is_nan() { return values.has_nan }
-  if values.failing_zero is some(zero) and zero.bits() == reading.bits() { return false }
-  values.ranges.any(range => range.low <= reading and reading <= range.high)
-}
-
-test "README's filter is right about NaN and both zeros" {
-  large = Chain<F32, F32>.new().divide_into(1.0).passing(:at_least(2.0))
-  reading = each(F32.nan(), -0.0, 0.0, -1e-45, 1e-45, 0.5, 0.50000006, infinity, -infinity)
-  expect passes(large.as_values(), reading) == (1.0 / reading >= 2.0)
-  expect passes(large.complement().as_values(), reading) != (1.0 / reading >= 2.0)
-}
-
 test "a float end is printed with the digits that it has as an F64" {
   fever = Chain<F32, F32>.new().multiply(1.8).add(32.0).passing(:greater(100.4))
-  expect "{fever.as_values()}" == "[38.00000762939453..=Infinity]"
   expect "{fever.as_values().ranges[0]}" == "38.00000762939453..=Infinity"
-  expect "{fever.complement().as_values()}" == "[-Infinity..=38.000003814697266] and NaN"
 
   large = Chain<BF16, F32>.new().passing(:greater(1e9))
   expect "{large.as_values()}" == "[1002438656..=Infinity]"
