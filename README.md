@@ -1,11 +1,11 @@
 # preimage
 
-A Stet package that works backward through a chain of rounded floating-point steps, to find exactly which raw readings will pass a comparison.
+This Stet package finds exactly which raw readings will pass a comparison, after a chain of rounded floating-point steps. It returns them as ranges, so that you can screen whole arrays by comparing integers, without converting any reading.
 
-On paper, `F32(raw) * 0.01 - 40.0 >= 30.7` holds from 7070 up. In floats it holds from 7071, because every step rounds. This package inverts each step's rounding interval with integer arithmetic, and returns the ranges of raw values that really pass. Whole arrays can then be screened by comparing integers.
+Working that out on paper gets the boundary wrong, because every step rounds. On paper, `F32(raw) * 0.01 - 40.0 >= 30.7` holds from 7070 up, but in floats it holds from 7071.
 
 ## Use it
-Add the package to your project with `stet add PATH/TO/THIS/FOLDER lab/preimage`, and describe your code step by step:
+Add the package to your project with `stet add PATH/TO/THIS/FOLDER lab/preimage`. Then describe your code step by step as a *chain*, and ask it which readings pass. To try that, save this as src/main.stet, and run `stet run src/main.stet`:
 
 ```stet
 import lab/preimage { Chain }
@@ -24,11 +24,50 @@ fn main() {
 }
 ```
 
-Your `stet prove` and `stet release` prove a part of the package again. So a first release takes 15 to 40 seconds on four cores, or about two minutes if your program uses all twelve raw types. Later ones reuse those proofs.
+`too_hot` is an *answer*. It can list its ranges, say whether one reading passes, and find or count the readings that pass in an array. You can combine answers as you would tests, with and, or and not. demo/main.stet is another program to start from.
 
-demo/main.stet is another program to start from. Build it with `stet build demo/main.stet -o tmp/demo`, and run `tmp/demo`.
+## What's proved, and what's only tested
+These are proved, for every type of reading:
+- **An answer's ranges hold exactly the readings that the chain passes,** so there are none if nothing passes. That covers every step, in chains of any length, with any constants and limit. Ties, subnormals, overflow, both zeros, infinities and NaNs are no exception.
+- The ranges ascend, never overlap or touch, and hold only values of the raw type.
+- Screening an array finds exactly the readings that are in the ranges, and counting gives how many there are.
+- A combined answer has exactly the readings that are in either answer, in both, or not in the answer.
+- `passing`, and each of an answer's methods, always ends and never panics, unless memory runs out.
 
-### Chains
+The first of those is proved of a model of floats. It's only tested that real floats behave as the model says, and that a chain records your steps and constants faithfully. Printed text, speed and memory are only tested too. [The proofs and tests in detail](#the-proofs-and-tests-in-detail) says more.
+
+It's up to you to [make the chain match your code](#matching-your-own-code). The one limit on a chain is that [a few dozen `abs` steps](#speed-and-limits) can take minutes or run out of memory.
+
+## Answers
+`chain.passing(test)` takes `:less(limit)`, `:at_most(limit)`, `:greater(limit)`, `:at_least(limit)`, `:equal(limit)`, `:not_equal(limit)` or `:is_nan`. A NaN passes only the last two. The answer is a `Passing<R>`, where R is the type of the raw readings:
+
+| Member | Gives |
+|-|-|
+| `ranges` | The ranges that pass, each from `first` to `last` inclusive. The ends are i128s, which compare with any integer |
+| `as_values()` | The ranges with ends of type R, as a `Values<R>` (see [Ranges as values](#ranges-as-values)) |
+| `is_empty()` | Whether nothing can pass, in which case there are no ranges |
+| `has(raw)` | Whether one reading passes |
+| `screen(raws)` | The positions of the readings that pass, as a `bitset.BitSet` |
+| `count(raws)` | How many of the readings pass |
+| `intersection(other)`, `union(other)`, `complement()` | The answer for tests that are combined by `and`, `or` and `not` |
+| `Passing<R>.union_of(answers)` | The union of a whole list of answers, which is empty if the list is |
+
+If R is a float, `ranges` are of its bit patterns, as `bits()` gives them. The F32s below 1.0 are then two ranges: `0..=0x3f7f_ffff`, and the negative ones, `0x8000_0000..=0xff80_0000`.
+
+Each `union` or `intersection` goes through all the ranges so far, so thousands of them in a row are slow. Put the answers in a list and call `union_of`, which joins 50,000 in about 0.01 seconds, in any order. To intersect a list, join its answers' complements, and take the complement of that.
+
+```stet
+import lab/preimage { Chain, Passing }
+
+fn main() {
+  shown = Chain<u32, F64>.new().divide(10.0).floor()
+  allowed: List<F64> = [4.0, 0.0, 2.0, 5.0]
+  answers = allowed.map(value => shown.passing(:equal(value)))
+  Console.print("{Passing<u32>.union_of(answers)}")  // [0..=9, 20..=29, 40..=59]
+}
+```
+
+## Chains
 `Chain<R, F>.new()` starts with a raw reading of type R, converted to the float type F. F is F64, F32, or `half`'s F16 or BF16. R is any of those, or u8, i8, u16, i16, u32, i32, u64 or Int.
 
 | Step | Computes |
@@ -56,51 +95,7 @@ Console.print("{shown.passing(:equal(50.0)).ranges}")  // [29098..=29622]
 Console.print("{shown.passing(:equal(100.0)).ranges}")  // [55313..=65535]
 ```
 
-The chain has to match what the original code really does. In C, comparing a `float` with `25.3` widens it first, so add `to_f64()`. If your compiler fuses a multiply and an add, use `mul_add`. Python's `round` sends halves to the even number.
-
-C's `fmin` and `fmax`, and Rust's `min` and `max`, ignore a NaN, so the nearest steps are `min_ignoring_nan` and `max_ignoring_nan`. But compilers and libraries differ in two cases, so check what yours does:
-- **A tie between -0 and +0.** These steps keep x, and your code may give either zero. That can only change an answer if the bound is a zero, x can be the other one, and a later `divide_into` turns the sign into an infinity. An integer reading can get there too, since 0 times a negative number is -0. If your code prefers +0 and the bound is +0, follow the step with `add(0.0)`, which changes -0 to +0 and nothing else. With a bound of -0, the step already prefers +0. The plain `max` prefers +0 too, but keeps a NaN, and the plain `min` prefers -0.
-- **A signaling NaN,** such as the F32 0x7f800001. These steps ignore it like any other NaN, and your code may return a NaN, as glibc's does. So the chain's minimum of that reading and 5 equals 5, and yours may not. That can only change an answer if a float reading or the bound is a signaling NaN, and is still one at that step. Arithmetic makes it an ordinary NaN, but `negate` and `abs` don't. No chain tells the two kinds apart, so if you can get such readings, check them yourself.
-
-```stet
-// The original test is `1.0f / fmaxf(raw * -0.5f, 0.0f) > 100.0f`, where raw is an i16.
-halved = Chain<i16, F32>.new().multiply(-0.5).max_ignoring_nan(0.0)
-Console.print("{halved.divide_into(1.0).passing(:greater(100.0))}")  // [1..=32767]
-
-// If that fmaxf prefers +0, the reading 0 passes too.
-Console.print("{halved.add(0.0).divide_into(1.0).passing(:greater(100.0))}")  // [0..=32767]
-```
-
-### Answers
-`chain.passing(test)` takes `:less(limit)`, `:at_most(limit)`, `:greater(limit)`, `:at_least(limit)`, `:equal(limit)`, `:not_equal(limit)` or `:is_nan`. A NaN passes only the last two. The answer is a `Passing<R>`:
-
-| Member | Gives |
-|-|-|
-| `ranges` | The ranges that pass, each from `first` to `last` inclusive. The ends are i128s, which compare with any integer |
-| `as_values()` | The ranges with ends of type R, as a `Values<R>` (see below) |
-| `is_empty()` | Whether nothing can pass, in which case there are no ranges |
-| `has(raw)` | Whether one reading passes |
-| `screen(raws)` | The positions of the readings that pass, as a `bitset.BitSet` |
-| `count(raws)` | How many of the readings pass |
-| `intersection(other)`, `union(other)`, `complement()` | The answer for tests that are combined by `and`, `or` and `not` |
-| `Passing<R>.union_of(answers)` | The union of a whole list of answers, which is empty if the list is |
-
-If R is a float, `ranges` are of its bit patterns, as `bits()` gives them. The F32s below 1.0 are then two ranges: `0..=0x3f7f_ffff`, and the negative ones, `0x8000_0000..=0xff80_0000`.
-
-Each `union` or `intersection` goes through all the ranges so far, so thousands of them in a row are slow. Put the answers in a list and call `union_of`, which joins 50,000 in about 0.01 seconds, in any order. To intersect a list, join its answers' complements, and take the complement of that.
-
-```stet
-import lab/preimage { Chain, Passing }
-
-fn main() {
-  shown = Chain<u32, F64>.new().divide(10.0).floor()
-  allowed: List<F64> = [4.0, 0.0, 2.0, 5.0]
-  answers = allowed.map(value => shown.passing(:equal(value)))
-  Console.print("{Passing<u32>.union_of(answers)}")  // [0..=9, 20..=29, 40..=59]
-}
-```
-
-### Ranges as values
+## Ranges as values
 `as_values()` gives the ranges from the lowest value to the highest. Each has a `low` and a `high`, which are both included, and are readings of type R that pass.
 
 ```stet
@@ -140,8 +135,24 @@ fn exact_text(end: F64) -> Text {
 }
 ```
 
-## Speed
-Solving a chain like the first one above takes about 0.2 microseconds. These are nanoseconds for each reading, on a shared machine with four cores and AVX-512, from bench/main.stet. Each pair is for `screen` and `count`, which take about the same time for every raw type. The times in brackets are for running that chain's float code on vectors, on one core.
+## Matching your own code
+The chain has to match what the original code really does. In C, comparing a `float` with `25.3` widens it first, so add `to_f64()`. If your compiler fuses a multiply and an add, use `mul_add`. Python's `round` sends halves to the even number. No chain matches code that flushes subnormals to zero or changes the rounding mode.
+
+C's `fmin` and `fmax`, and Rust's `min` and `max`, ignore a NaN, so the nearest steps are `min_ignoring_nan` and `max_ignoring_nan`. But compilers and libraries differ in two cases, so check what yours does:
+- **A tie between -0 and +0.** These steps keep x, and your code may give either zero. That can only change an answer if the bound is a zero, x can be the other one, and a later `divide_into` turns the sign into an infinity. An integer reading can get there too, since 0 times a negative number is -0. If your code prefers +0 and the bound is +0, follow the step with `add(0.0)`, which changes -0 to +0 and nothing else. With a bound of -0, the step already prefers +0. The plain `max` prefers +0 too, but keeps a NaN, and the plain `min` prefers -0.
+- **A signaling NaN,** such as the F32 0x7f800001. These steps ignore it like any other NaN, and your code may return a NaN, as glibc's does. So the chain's minimum of that reading and 5 equals 5, and yours may not. That can only change an answer if a float reading or the bound is a signaling NaN, and is still one at that step. Arithmetic makes it an ordinary NaN, but `negate` and `abs` don't. No chain tells the two kinds apart, so if you can get such readings, check them yourself.
+
+```stet
+// The original test is `1.0f / fmaxf(raw * -0.5f, 0.0f) > 100.0f`, where raw is an i16.
+halved = Chain<i16, F32>.new().multiply(-0.5).max_ignoring_nan(0.0)
+Console.print("{halved.divide_into(1.0).passing(:greater(100.0))}")  // [1..=32767]
+
+// If that fmaxf prefers +0, the reading 0 passes too.
+Console.print("{halved.add(0.0).divide_into(1.0).passing(:greater(100.0))}")  // [0..=32767]
+```
+
+## Speed and limits
+Solving a chain like the first one above takes about 0.2 microseconds. The table has the nanoseconds for each reading, of `screen` and of `count`, on a shared machine with four cores and AVX-512. The times in brackets are for running that chain's float code on vectors, on one core.
 
 | Raw type | 65,536 readings | 67 million readings |
 |-|-|-|
@@ -150,52 +161,45 @@ Solving a chain like the first one above takes about 0.2 microseconds. These are
 | F32 | 0.07, 0.06 (0.18) | 0.09, 0.08 (0.54) |
 | F64 | 0.10, 0.09 (0.16) | 0.18, 0.17 (1.0) |
 
-A large array goes as fast as memory can supply it. A longer chain costs no more to screen, but more ranges do. Most answers have a few, though each `abs` can double them. `screen` and `count` each read the whole array, so if you need both of a large one, count the `BitSet` that `screen` returns.
+- **Large arrays** go as fast as memory can supply them. A longer chain costs no more to screen, but more ranges do. `screen` and `count` each read the whole array, so if you need both, count the `BitSet` that `screen` returns.
+- **Short packets** cost no more than about what `has` costs on each reading, plus 10 to 30 nanoseconds for the call. The exception is on a processor without AVX-512, where 64-bit readings against about 64 to 128 ranges can take two or three times as long as `has` on each.
+- **An array of 128 KB or more is shared among the cores,** and waking them takes about 5 microseconds. `STET_CORES=1` keeps it on one. Any program that screens or counts gets Stet's runtime for threads, which adds about 1 MB to its file and 0.6 MB to its memory.
+- **Each `abs` folds the chain's value,** which can double the ranges, and the time and memory for solving. Past about 16 folds, the cost goes instead by the number of *stretches*, which are runs of readings that have the same sign at every fold. Each takes up to about 5 KB, and a time that grows with the folds times the steps. With 40 folds, a u8 takes 0.1 seconds and 20 MB, and a u16 up to 7 seconds and 230 MB. A wider type can have far more stretches: 22 folds of an F64 give two million ranges in 4 seconds and 260 MB, and 30 would need about 60 GB.
+- **`as_values` works its ranges out on each call,** which takes about 0.35 seconds for four million of them.
+- **Your first release takes 15 to 40 seconds** on four cores, or about two minutes if your program uses all twelve raw types. That's because your `stet prove` and `stet release` prove a part of the package again. Later ones reuse those proofs.
 
-Each `abs` folds the chain's value, which can also double the time and memory for solving. Past about 16 such folds, the cost goes instead by the number of *stretches*, which are runs of readings that have the same sign at every fold. Each takes up to about 5 KB, and a time that grows with the folds times the steps. With 40 folds, a u8 takes 0.1 seconds and 20 MB, and a u16 up to 7 seconds and 230 MB. A wider type can have far more stretches: 22 folds of an F64 give two million ranges in 4 seconds and 260 MB, and 30 would need about 60 GB.
-
-A packet of any size costs no more than about what `has` costs on each of its readings, plus 10 to 30 nanoseconds for the call. Against 131,072 ranges, a million u32s in packets of 64 take about 0.15 seconds either way. The exception is on a processor without AVX-512, where 64-bit readings against about 64 to 128 ranges can take two or three times as long as `has` on each.
-
-`as_values` works its ranges out on each call, and takes about 0.35 seconds for four million of them.
-
-An array of 128 KB or more is shared among the cores, and `STET_CORES=1` keeps it on one. A call that has to wake the other cores pays about 5 microseconds for it. Any program that screens or counts also gets Stet's runtime for threads, which adds about 1 MB to its file and 0.6 MB to its memory.
-
-bench/rig/main.stet times a whole rig of 2,000 channels and five long recordings, whose 2 GB of readings are screened and counted in about 0.13 seconds. bench/shapes/main.stet times tiny arrays, and answers with many ranges.
-
-## What's proved, and what's tested
-These are proved, for all twelve raw types:
-- **The ranges hold exactly the readings that the chain passes,** and so are empty if it passes none. That's for chains of any length in all four float types, with any constants, bounds and limit. It covers every step, including those that round to a whole number or clamp, as well as ties, subnormals, overflow, both zeros, infinities and NaNs. It's proved of a model of floats, and rests on the three things listed below.
+## The proofs and tests in detail
+These are proved as well:
 - Two readings that have the same float after some step pass or fail together, as when they're rounded or clamped to it, or a bound replaces a NaN.
-- An answer's ranges ascend, never overlap or touch, and hold only values of the raw type.
-- `has` is true exactly for the readings whose value, or a float's `bits()`, is in the ranges, and `is_empty` exactly when there are no ranges.
-- `screen` gives exactly the positions of the readings that `has` accepts, and `count` gives how many there are, for any array and any number of ranges, on one core or several.
-- `union`, `intersection` and `complement` have exactly the readings that are in either answer, in both, and not in the answer, and `union_of` has those that are in any answer of its list. That goes for their ranges too, down to each NaN's bit pattern.
+- `has` is true exactly for the readings whose value, or a float's `bits()`, is in the ranges, and `is_empty` exactly when there are no ranges. `screen` and `count` agree with `has`, on one core or several.
+- The ranges of combined answers, including those from `union_of`, are right down to each NaN's bit pattern.
 - The ranges from `as_values` hold exactly the readings that `has` accepts, apart from NaNs, and every end is one of them. They ascend and never overlap or touch, with -0 just below +0.
 - `has_nan` is true exactly when some NaN is in the answer. `failing_zero` is the zero that's left out if just one is, and otherwise none.
 - A filter that checks `low <= reading and reading <= high` agrees with `has`, except on NaNs and the failing zero. For F16 that's only tested.
-- `passing`, and each method in the table of answers, always ends and never panics. That doesn't cover running out of memory (see Speed).
 
-Printing an answer or its values is only tested. Every finite F16 and BF16, and generated F32s and F64s, are printed as ends and read back, both as their own type and as F64s.
-
-The first two rules are what tie an answer to your own code. Their proofs take three things as given, which are only tested (tests/model.tests):
-- **Real floats behave as solver/ieee.stet says.** That's a model of IEEE 754 in exact arithmetic, which shares only the widths of each format's fields with the solver. It doesn't cover code that flushes subnormals to zero or changes the rounding mode. It's compared with real floats on zeros, infinities and NaN, at each format's extremes, around halves and whole numbers, and along generated chains.
+The main rule and the first of these take three things as given, which tests/model.tests tests:
+- **Real floats behave as solver/ieee.stet says.** That's a model of IEEE 754 in exact arithmetic, which shares only the widths of each format's fields with the solver. It's compared with real floats on special values, at each format's extremes, around halves and whole numbers, and along generated chains.
 - **A chain records the steps that you asked for,** as when `subtract(c)` becomes `x * 1 + -c`. The proof starts from the recorded steps.
 - **An F32, F16 or BF16 constant, bound or limit keeps its value** when the chain stores it as an F64. Every F16 and BF16 is tried.
 
 The whole package is also tested without the model:
-- Generated chains are run forward on real floats. Those of up to five steps are tried on every reading of 8 or 16 bits. Those of up to 100 steps, and some that make dozens of ranges, are tried for every raw type around the ends of each range and at random. Each step is also tried with zeros, infinities, NaN, and the largest and smallest floats as its constants and limit.
-- For every raw type, the ranges of values of generated chains, and of their unions, intersections and complements, are tried at each end, next to it and at random.
-- Chains of 24 to 48 folds with few stretches are solved within 32 MB, for every raw type, and so are those of up to 36 with rounding and bounds among the folds. No limit on time or memory is proved.
-- The proofs are about the source, so the scripts in test/ try built programs, with real vectors and several cores. They check four chains on all 2^32 readings, screen every raw type around the ends of up to 1,000 ranges, screen arrays of up to 50 million readings, and solve chains with tens of thousands of stretches.
-- slow/release.sh proves, releases and runs programs in projects of their own, among them the first example above, and one that uses every raw type, step and part of an answer. It takes some minutes, so run it by hand after changing a proof.
-- test/short_packets.sh checks that packets of 64 keep up with `has` against 131,072 ranges, and test/many_answers.sh that up to 100,000 answers are joined within 3 seconds.
-- slow/packet_speed.sh does that more closely, for many sizes of packet and numbers of ranges, and slow/cold_pages.sh checks that counting keeps up with screening, for every raw type. They compare times, so run them by hand on a quiet Linux machine.
+- Generated chains of up to 100 steps are run forward on real floats, for every raw type, around the ends of each range and at random. Short ones are tried on every reading of 8 or 16 bits, and four chains on all 2^32 readings. Ranges of values are tried around their ends too, for combined answers as well.
+- Every finite F16 and BF16, and generated F32s and F64s, are printed as ends and read back.
+- Built programs, with real vectors and several cores, screen every raw type against up to 1,000 ranges, and arrays of up to 50 million readings.
+- Chains of up to 48 folds are solved under limits on memory. Short packets and `union_of` are held to limits on time.
 
-Proving it all from nothing takes about seven minutes on four cores.
+## Working on the package
+The comparison becomes a set of floats. Each step, from the last to the first, turns that set into the inputs that round into it, with exact integer arithmetic. The last set becomes readings.
 
-## How it works
-The comparison becomes a set of floats (solver/float_set.stet). For each step, from the last to the first, solver/format.stet finds the real numbers at which rounding enters and leaves each range of the set, solver/operation.stet solves for the inputs that reach them, and solver/step.stet makes those the next set. solver/dyadic.stet does that arithmetic in 128-bit integers. solver/whole.stet solves the steps that round to a whole number, and solver/bounds.stet those that clamp. solver/readings.stet turns the last set into readings, and solves a stretch at a time if the sets grow too large.
+| Where | What's there |
+|-|-|
+| preimage.stet, passing.stet, values.stet | Chains, answers, and their ranges as values |
+| solver/ | Working backward. Start at readings.stet and step.stet |
+| screening.stet, screening/ | Screening arrays. screening/method.stet chooses how |
+| proved.stet | Has the claims proved for every type. Most lemmas are in folders named proofs/ |
+| tests/ | The tests that aren't beside a module. What they share is in tests/helpers/ |
+| test/ | Scripts that build and run the programs in test/programs/ |
+| slow/ | Scripts to run by hand, with their programs in slow/programs/ |
+| bench/ | The table's times, a whole measurement rig, and arrays and answers of many shapes |
 
-values.stet puts an answer's bit patterns in order of value, and decodes the ends. screening.stet compares 64 readings at a time with the ranges, or with the gaps between them if there are fewer of those. With many ranges or few readings, it does a binary search for each reading instead.
-
-The lemmas are in proofs/ and solver/proofs/. To read a file without its proofs, use `stet doc FILE --code`.
+A change has to pass `stet prove --thorough`, which takes about six minutes from nothing on four cores, and `stet test --thorough --scripts`. After changing a proof, run slow/release.sh, which releases users' programs in projects of their own. The other two scripts there compare times, so they need a quiet Linux machine. To read a file without its proofs, use `stet doc FILE --code`.
