@@ -152,6 +152,7 @@ inline fn Job.by_group<R: Raw>(
   var total = 0
   proof streams_start_and_end(self, verdicts, words, total, stride)
   for step in 0..stride {
+    // Each stream has done as many words as the others.
     invariant @has_streamed(verdicts, words, total, stride, step, 0)
 
     for stream in 0..streams {

@@ -155,6 +155,8 @@ pub fn FloatSet.bit_patterns(self) -> List<Range> {
 
   sign: i128 = @format.sign_bit()
   var patterns = List<Range>()
+
+  // There's room for NaNs between infinity and the sign bit.
   prove highest_rank(@format) + 1 < sign
   for at, range in @ranks {
     invariant every bits: Point {

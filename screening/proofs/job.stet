@@ -39,9 +39,6 @@ proof fn streams_start_and_end(job: Job, verdicts: [Bool], words: [u64], total: 
       :count => total == count_before(verdicts, 64 * streams * stride)
     }
   }
-
-  unfold job.has_streamed(verdicts, words, 0, stride, 0, 0)
-  unfold job.has_streamed(verdicts, words, total, stride, stride, 0)
 }
 
 proof fn one_more_word(
@@ -73,6 +70,4 @@ proof fn one_more_word(
   }
 
   unfold job.has_streamed(verdicts, before, total, stride, step, stream)
-  unfold job.has_streamed(verdicts, after, total + added, stride, step, stream + 1)
-  unfold job.has_streamed(verdicts, after, total + added, stride, step + 1, 0)
 }

@@ -206,6 +206,7 @@ proof fn line_keeps_infinities(step: Step, is_rising: Bool, input: Int) {
   require step.is_sloping_line(is_rising), ieee.magnitude(input) == highest_rank(step.input)
   claim step.applied(input) == :infinite((input < 0) == is_rising)
 
+  // This follows from the model's rules for infinities.
   unfold step.applied(input)
 }
 
