@@ -198,8 +198,8 @@ The comparison becomes a set of floats. Each step, from the last to the first, t
 | screening.stet, screening/ | Screening arrays. screening/method.stet chooses how |
 | proved.stet | Has the claims proved for every type. Most lemmas are in folders named proofs/ |
 | tests/ | The tests that aren't beside a module. What they share is in tests/helpers/ |
-| test/ | Scripts that build and run the programs in test/programs/ |
-| slow/ | Scripts to run by hand, with their programs in slow/programs/ |
+| test/ | Scripts that build and run the programs in programs/test/ |
+| slow/ | Scripts to run by hand, with their programs in programs/slow/ |
 | bench/ | The table's times, a whole measurement rig, and arrays and answers of many shapes |
 
-A change has to pass `stet prove --thorough`, which takes about six minutes from nothing on four cores, and `stet test --thorough --scripts`. After changing a proof, run slow/release.sh, which releases users' programs in projects of their own. The other two scripts there compare times, so they need a quiet Linux machine. To read a file without its proofs, use `stet doc FILE --code`.
+A change has to pass `stet prove --thorough`, which takes about five minutes from nothing on four cores, and `stet test --thorough --scripts`. After changing a proof, run slow/release.sh, which releases users' programs in projects of their own. The other two scripts there compare times, so they need a quiet Linux machine. To read a file without its proofs, use `stet doc FILE --code`.

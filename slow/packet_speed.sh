@@ -2,5 +2,5 @@
 set -e
 
 # This compares times closely, so it needs a quiet machine, and isn't part of the gate.
-stet build slow/programs/packet_speed.stet -o tmp/packet_speed
+stet build programs/slow/packet_speed.stet -o tmp/packet_speed
 tmp/packet_speed

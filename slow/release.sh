@@ -44,13 +44,13 @@ fn main() {
 }
 END
 
-sed 's|^import preimage|import lab/preimage|' slow/programs/whole_interface.stet |
+sed 's|^import preimage|import lab/preimage|' programs/slow/whole_interface.stet |
   release whole_interface 'every part works'
 
 # If nothing calls a generic function, what it uses has to be proved from the traits alone.
 {
   sed -e 's|^import preimage|import lab/preimage|' -e 's|^fn check_raw|pub &|' -e '/^fn main/,$d' \
-    slow/programs/whole_interface.stet
+    programs/slow/whole_interface.stet
   echo 'fn main() { Console.print("no raw type was chosen") }'
 } | release generic 'no raw type was chosen'
 

@@ -1,5 +1,5 @@
 #!/bin/sh
 set -e
 
-stet build test/programs/long_recordings.stet -o tmp/long_recordings
+stet build programs/test/long_recordings.stet -o tmp/long_recordings
 tmp/long_recordings

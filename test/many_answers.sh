@@ -1,5 +1,5 @@
 #!/bin/sh
 set -e
 
-stet build test/programs/many_answers.stet -o tmp/many_answers
+stet build programs/test/many_answers.stet -o tmp/many_answers
 tmp/many_answers

@@ -1,5 +1,5 @@
 #!/bin/sh
 set -e
 
-stet build test/programs/many_folds.stet -o tmp/many_folds
+stet build programs/test/many_folds.stet -o tmp/many_folds
 tmp/many_folds

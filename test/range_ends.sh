@@ -1,5 +1,5 @@
 #!/bin/sh
 set -e
 
-stet build test/programs/range_ends.stet -o tmp/range_ends
+stet build programs/test/range_ends.stet -o tmp/range_ends
 tmp/range_ends

@@ -1,5 +1,5 @@
 #!/bin/sh
 set -e
 
-stet build test/programs/short_packets.stet -o tmp/short_packets
+stet build programs/test/short_packets.stet -o tmp/short_packets
 tmp/short_packets

@@ -6,7 +6,7 @@ import extra/timing
 import /numbers { Integer, Raw }
 import /passing { Passing }
 import /solver/ranges { Range }
-import /test/programs/packet_times { PacketTimes }
+import ../packet_times { PacketTimes }
 
 const range_counts = [0, 1, 2, 3, 16, 128, 129, 4096, 131_072]
 const sizes = [0, 1, 4, 16, 40, 63, 64, 65, 256, 600, 1100, 4096, 17_000, 33_000, 262_144]

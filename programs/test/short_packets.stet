@@ -3,7 +3,7 @@
 
 import preimage { Chain }
 import extra/timing
-import ./packet_times { PacketTimes }
+import ../packet_times { PacketTimes }
 
 fn main() {
   var chain = Chain<u32, F64>.new()
